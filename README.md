@@ -1,0 +1,2 @@
+# thicket
+A package that populates a landscape by seeding, shading and thinning individual plants.
