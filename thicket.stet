@@ -5,6 +5,15 @@ pub module
 
 import ./geometry
 import ./ground
+import ./landscape
+import ./plant
+import ./species
+
+pub type Seasons = species.Seasons
+
+pub type Vigor = plant.Vigor
+
+pub type Extent = species.Extent
 
 pub type Coordinate = geometry.Coordinate
 
@@ -14,3 +23,7 @@ pub type Percent = ground.Percent
 pub type Cell = ground.Cell
 pub type Ground = ground.Ground
 pub type BadGround = ground.BadGround
+pub type Species = species.Species
+pub type Unsuitable = species.Unsuitable
+pub type Plant = plant.Plant
+pub type Landscape = landscape.Landscape

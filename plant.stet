@@ -1,0 +1,53 @@
+// The life of a single plant.
+import random
+import ./geometry { Point }
+import ./ground { Percent }
+import ./species { Extent, Seasons, Species }
+
+// Plants differ in vigor so that seedlings of one season don't stay tied for the light all their
+// lives.
+const least_vigor = 75
+
+pub type Vigor = Int where least_vigor <= it <= 100
+
+pub data Plant {
+  // A landscape never gives two plants the same id, even after one has died.
+  id: Int,
+  // The position of its species in the landscape's list.
+  species: Size,
+  position: Point,
+  height: Extent,
+  crown_radius: Extent,
+  // In seasons. A seedling's age is 0.
+  age: Int,
+  // The percentage of its species' growth and full height that this plant has.
+  vigor: Vigor,
+  // The age at which it dies, if nothing kills it sooner.
+  lifespan: Seasons,
+}
+
+// Makes a seedling, which has one season's growth. Its lifespan is drawn from the last third of its
+// species', so that plants of one age don't all fall at once.
+pub fn sprout(
+  id: Int,
+  species: Size,
+  habits: Species,
+  position: Point,
+  edit rng: random.Rng,
+) -> Plant {
+  claim result.id == id and result.species == species and result.position == position
+  claim result.age == 0 and result.lifespan <= habits.lifespan
+
+  vigor = rng.between(least_vigor, 100)
+  lifespan = habits.lifespan - rng.below(habits.lifespan / 3 + 1)
+  height = percent_of(min(habits.growth, habits.full_height), vigor)
+  crown_radius = crown_radius_at(habits, height)
+  Plant { id, species, position, height, crown_radius, age: 0, vigor, lifespan }
+}
+
+// Rounds up, so that the smallest plants still grow.
+fn percent_of(amount: Extent, percent: Percent) -> Int { (amount * percent).ceil_div(100) }
+
+fn crown_radius_at(habits: Species, height: Extent) -> Int {
+  (habits.full_crown_radius * height).ceil_div(habits.full_height)
+}

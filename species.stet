@@ -1,0 +1,53 @@
+// A species' habits, and the ground that it can live on.
+import ./geometry { Length, Point }
+import ./ground { Ground, Percent }
+
+// A height or a crown's radius. The limit of a kilometer keeps sums of areas within an Int.
+pub type Extent = Int where 1 <= it <= 1_000_000
+
+pub type Seasons = Int where it >= 1
+
+pub data Species {
+  name: Text,
+  // The height that the most vigorous plants gain in a season of full light.
+  growth: Extent,
+  // The size that the most vigorous plants reach. A crown widens in step with the height.
+  full_height: Extent,
+  full_crown_radius: Extent,
+  // The age that no plant passes.
+  lifespan: Seasons,
+  // The range of wetness that it can take root in, including both ends.
+  driest: Percent = 0,
+  wettest: Percent = 100,
+} where driest <= wettest
+
+// Why a plant can't take root at some point.
+pub type Unsuitable = off_map | forbidden | too_dry | too_wet
+
+pub Unsuitable is Shown {
+  fn text(self) -> Text {
+    match self {
+      :off_map => "the point is off the map"
+      :forbidden => "the ground is forbidden"
+      :too_dry => "the soil is too dry for the species"
+      :too_wet => "the soil is too wet for the species"
+    }
+  }
+}
+
+pub spec fn Species.can_root(self, ground: Ground, point: Point) -> Bool {
+  ground.cell_at(point) is some(:soil(wetness)) and @driest <= wetness <= @wettest
+}
+
+// Returns the reason that this species can't take root at a point, or none if it can.
+pub fn Species.objection(self, ground: Ground, point: Point) -> Unsuitable? {
+  claim (result is none) == @can_root(ground, point)
+
+  cell = ground.cell_at(point) else return :off_map
+  match cell {
+    :forbidden => :forbidden
+    :soil(wetness) if wetness < @driest => :too_dry
+    :soil(wetness) if wetness > @wettest => :too_wet
+    :soil(_) => none
+  }
+}
