@@ -10,3 +10,7 @@ pub type Length = Int where 0 <= it <= max_length
 pub type Coordinate = Int where -max_length <= it <= 2 * max_length
 
 pub data Point { x: Coordinate, y: Coordinate }
+
+pub fn Point.squared_distance(self, other: Point) -> Int {
+  (@x - other.x) * (@x - other.x) + (@y - other.y) * (@y - other.y)
+}

@@ -1,0 +1,100 @@
+// How one crown shades another, and how much light is left to a crown that's been shaded.
+//
+// Areas are in units of π mm², so that a crown's own area is a whole number.
+import math { pi }
+import ./geometry { Point }
+import ./ground { Percent }
+import ./species { Extent }
+
+// A level disk at the top of a plant, lit from straight above.
+pub data Crown { center: Point, radius: Extent, height: Extent }
+
+pub fn Crown.area(self) -> Int { @radius * @radius }
+
+// Crowns that only touch don't overlap.
+pub spec fn overlaps(a: Crown, b: Crown) -> Bool {
+  (a.center.x - b.center.x).power(2) + (a.center.y - b.center.y).power(2)
+    < (a.radius + b.radius).power(2)
+}
+
+// The area that two crowns have in common, rounded up.
+pub fn overlap(a: Crown, b: Crown) -> Int {
+  claim (result > 0) == overlaps(a, b)
+  claim 0 <= result <= min(a.area(), b.area())
+
+  small = min(a.radius, b.radius)
+  large = max(a.radius, b.radius)
+  squared_distance = a.center.squared_distance(b.center)
+  if squared_distance >= (large + small) * (large + small) { return 0 }
+  if squared_distance <= (large - small) * (large - small) { return small * small }
+
+  // The edges cross, so the overlap is a lens, made of one segment of each circle. The clamp is for
+  // the rounding of floats, where the edges nearly touch.
+  lens = segment(small, large, squared_distance) + segment(large, small, squared_distance)
+  lens.ceil().to_int_clamped(1, small * small)
+}
+
+// The area of a circle that's beyond the line through the two points where another crosses it.
+fn segment(radius: Extent, other_radius: Extent, squared_distance: Int) -> F64 {
+  to_line = F64(squared_distance + radius * radius - other_radius * other_radius)
+    / (2.0 * F64(squared_distance).sqrt())
+
+  cosine = (to_line / F64(radius)).clamp(-1.0, 1.0)
+  F64(radius * radius) * (cosine.acos() - cosine * (1.0 - cosine * cosine).sqrt()) / pi
+}
+
+// The area of this crown that a neighbor shades. It's counted in halves of a unit, so that equals
+// can split an overlap exactly.
+pub fn Crown.cover_from(self, neighbor: Crown) -> Int {
+  claim 0 <= result <= @full_cover()
+  claim (result > 0) == (neighbor.height >= @height and overlaps(self, neighbor))
+
+  if neighbor.height < @height { return 0 }
+  halves = if neighbor.height == @height { 1 } else { 2 }
+  halves * overlap(self, neighbor)
+}
+
+// The cover that puts the whole of this crown under one other.
+pub fn Crown.full_cover(self) -> Int { 2 * @area() }
+
+// The shorter of two crowns bears all of their overlap, and equals bear half of it each.
+pub proof fn only_the_shorter_loses(a: Crown, b: Crown) {
+  claim a.cover_from(b) + b.cover_from(a) == 2 * overlap(a, b)
+  claim if a.height > b.height { a.cover_from(b) == 0 }
+  claim if a.height == b.height { a.cover_from(b) == b.cover_from(a) }
+}
+
+// The light that's left under some layers of crowns, in 256ths. Each lets a quarter through.
+table light_under(layers: Int) -> Int {
+  0    => 256
+  1    => 64
+  2    => 16
+  3    => 4
+  else => 1
+}
+
+// Less than one percent of the light gets through this many layers.
+const dark_layers = 4
+
+// The cover beyond which more makes no difference.
+pub fn Crown.dark_cover(self) -> Int { dark_layers * @full_cover() }
+
+// The light that this crown gets, rounded down, given the total cover from its neighbors. The cover
+// is taken to be spread evenly, so that it fills one layer before it starts on the next.
+pub fn Crown.light(self, cover: Int) -> Percent {
+  require cover >= 0
+  claim (result == 100) == (cover == 0)
+  claim if cover >= @dark_cover() { result == 0 }
+
+  whole = @full_cover()
+  layers = min(cover / whole, dark_layers)
+  deeper = cover % whole
+  lit = (whole - deeper) * light_under(layers) + deeper * light_under(layers + 1)
+  100 * lit / (256 * whole)
+}
+
+pub proof fn more_cover_never_gives_more_light(crown: Crown, less: Int, more: Int) {
+  require 0 <= less <= more
+
+  claim crown.light(more) <= crown.light(less)
+}
