@@ -1,8 +1,10 @@
 // The plants that stand on a map, and every change that can be made to them.
 import random
+import ./canopy { light_among, light_on_each }
 import ./geometry { Point }
 import ./ground { Ground }
 import ./plant { Plant, sprout }
+import ./report { Death, Report, roll, roll_of_dead }
 import ./species { Species, Unsuitable }
 
 pub type Landscape {
@@ -48,4 +50,65 @@ pub fn Landscape.plant(
   @plants.push(seedling)
   @next_id += 1
   seedling
+}
+
+// Runs one season, in which the plants grow, shade each other, and die of shade or old age.
+pub fn Landscape.advance(edit self) -> ignorable Report {
+  claim result.accounts_for(old @plants, @plants)
+  claim every death in result.deaths { is_true_cause(death, @species) }
+  claim every plant in @plants { can_live(plant, @species) }
+
+  var standing = @plants.map(plant => plant.grown(@species[plant.species]))
+  prove roll(standing) == roll(@plants)
+  share_light(edit standing)
+  (survivors, deaths) = thin(standing, @species)
+  @plants = survivors
+  Report { deaths }
+}
+
+spec fn can_live(plant: Plant, species: [Species]) -> Bool {
+  plant.species < species.size
+    and plant.age < plant.lifespan
+    and plant.light + species[plant.species].shade_tolerance >= 100
+}
+
+spec fn is_true_cause(death: Death, species: [Species]) -> Bool {
+  plant = death.plant
+  plant.species < species.size and match death.cause {
+    :old_age => plant.age >= plant.lifespan
+    :shade => plant.light + species[plant.species].shade_tolerance < 100
+  }
+}
+
+// Gives each plant the light that it gets among the others.
+fn share_light(edit plants: [Plant]) {
+  spec crowns = (old plants).map(plant => plant.crown())
+
+  claim roll(plants) == roll(old plants)
+  claim every at, plant in old plants {
+    plants[at] == Plant { ..plant, light: plants[at].light }
+      and plants[at].light == light_among(crowns, at)
+  }
+
+  lights = light_on_each(plants.map(plant => plant.crown()))
+  for at, edit plant in plants { plant.light = lights[at] }
+}
+
+// Separates the survivors from the dead.
+fn thin(plants: [Plant], species: [Species]) -> (List<Plant>, List<Death>) {
+  claim is_permutation(roll(result.0) + roll_of_dead(result.1), roll(plants))
+  claim every plant in result.0 { can_live(plant, species) and plants.has(plant) }
+  claim every death in result.1 { is_true_cause(death, species) }
+
+  var survivors = List<Plant>(), deaths = List<Death>()
+  for at, plant in plants {
+    invariant is_permutation(roll(survivors) + roll_of_dead(deaths), roll(plants[..at]))
+
+    match plant.fate(species[plant.species]) {
+      some(cause) => deaths.push(Death { plant, cause })
+      none => survivors.push(plant)
+    }
+  }
+
+  (survivors, deaths)
 }

@@ -1,4 +1,4 @@
-import ./samples { strips, tree }
+import ./samples { meadow, strips, tree }
 
 test "a seedling can be planted at either end of its range of wetness" {
   var land = Landscape(strips(), [tree(), tree()]), rng = random.new(1)
@@ -15,4 +15,46 @@ test "planting on bad ground says why, and plants nothing" {
   expect land.plant(0, Point { x: 40_000, y: 0 }, edit rng) fails :too_wet
   expect land.plant(0, Point { x: 10_000, y: -1 }, edit rng) fails :off_map
   expect land.plants.is_empty()
+}
+
+const middle = Point { x: 50_000, y: 50_000 }
+
+test "a lone plant grows to its full size, and dies at the end of its lifespan" {
+  var land = Landscape(meadow(), [tree()]), rng = random.new(each(0..10))
+  seedling = land.plant(0, middle, edit rng)
+  for age in 1..seedling.lifespan {
+    expect land.advance().deaths.is_empty()
+    height = min(age + 1, 10) * 10 * seedling.vigor
+    expect land.plants == [Plant { ..seedling, age, height, crown_radius: height * 4 / 10 }]
+  }
+
+  expect land.advance().deaths is [Death { cause: :old_age, .. }]
+  expect land.plants.is_empty()
+}
+
+// Returns a landscape with a full-grown tree, and under it a seedling of this tolerance.
+fn seedling_under_a_tree(shade_tolerance: Int) -> Landscape {
+  var land = Landscape(meadow(), [tree(), Species { ..tree(), shade_tolerance }])
+  var rng = random.new(1)
+  land.plant(0, middle, edit rng)
+  for _ in 0..10 { land.advance() }
+  land.plant(1, middle, edit rng)
+  land
+}
+
+test "a seedling dies of more shade than it tolerates" {
+  var land = seedling_under_a_tree(74)
+  report = land.advance()
+  expect report.deaths is [Death { cause: :shade, plant: Plant { species: 1, light: 25, .. } }]
+  expect report.death_count(0) == 0 and report.death_count(1) == 1
+  expect land.plants.map(plant => plant.light) == [100]
+}
+
+test "a seedling that just tolerates the shade lives, and grows at a quarter of its pace" {
+  var land = seedling_under_a_tree(75)
+  land.advance()
+  before = land.plants[1]
+  land.advance()
+  expect land.plants.map(plant => plant.light) == [100, 25]
+  expect land.plants[1].height - before.height == (10 * before.vigor).ceil_div(4)
 }

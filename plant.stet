@@ -1,5 +1,6 @@
 // The life of a single plant.
 import random
+import ./crown { Crown }
 import ./geometry { Point }
 import ./ground { Percent }
 import ./species { Extent, Seasons, Species }
@@ -20,11 +21,15 @@ pub data Plant {
   crown_radius: Extent,
   // In seasons. A seedling's age is 0.
   age: Int,
+  // The light that it got in its last season, which it spends in the next. It starts with 100.
+  light: Percent,
   // The percentage of its species' growth and full height that this plant has.
   vigor: Vigor,
   // The age at which it dies, if nothing kills it sooner.
   lifespan: Seasons,
 }
+
+pub type Cause = old_age | shade
 
 // Makes a seedling, which has one season's growth. Its lifespan is drawn from the last third of its
 // species', so that plants of one age don't all fall at once.
@@ -42,7 +47,26 @@ pub fn sprout(
   lifespan = habits.lifespan - rng.below(habits.lifespan / 3 + 1)
   height = percent_of(min(habits.growth, habits.full_height), vigor)
   crown_radius = crown_radius_at(habits, height)
-  Plant { id, species, position, height, crown_radius, age: 0, vigor, lifespan }
+  Plant { id, species, position, height, crown_radius, age: 0, light: 100, vigor, lifespan }
+}
+
+internal fn Plant.crown(self) -> Crown {
+  Crown { center: @position, radius: @crown_radius, height: @height }
+}
+
+// Returns the plant a season older. It grows in proportion to its light.
+internal fn Plant.grown(self, habits: Species) -> Plant {
+  gain = percent_of(percent_of(habits.growth, @vigor), @light)
+  height = min(@height + gain, percent_of(habits.full_height, @vigor))
+  Plant { ..self, height, crown_radius: crown_radius_at(habits, height), age: @age + 1 }
+}
+
+// Returns what this plant dies of, or none if it lives on. Old age comes first, since more light
+// wouldn't have saved it.
+internal fn Plant.fate(self, habits: Species) -> Cause? {
+  if @age >= @lifespan { return :old_age }
+  if 100 - @light > habits.shade_tolerance { return :shade }
+  none
 }
 
 // Rounds up, so that the smallest plants still grow.

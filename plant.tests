@@ -18,3 +18,24 @@ test "a seedling is never larger than its species" (habits: Species, seed: u8) {
   expect seedling.height <= habits.full_height
   expect seedling.crown_radius <= habits.full_crown_radius
 }
+
+test "a plant never shrinks or outgrows its species" (
+  habits: Species,
+  lights: List<Percent>,
+  seed: u8,
+) {
+  var rng = random.new(seed)
+  var plant = sprout(0, 0, habits, origin, edit rng)
+  for light in lights {
+    next = Plant { ..plant, light }.grown(habits)
+    expect plant.height <= next.height <= habits.full_height
+    expect plant.crown_radius <= next.crown_radius <= habits.full_crown_radius
+    plant = next
+  }
+}
+
+test "a plant that's both too old and too shaded dies of old age" {
+  var rng = random.new(1)
+  plant = sprout(0, 0, tree(), origin, edit rng)
+  expect Plant { ..plant, age: plant.lifespan, light: 0 }.fate(tree()) == :old_age
+}

@@ -9,6 +9,7 @@ pub fn tree() -> Species {
     full_height: 10_000,
     full_crown_radius: 4_000,
     lifespan: 60,
+    shade_tolerance: 50,
     driest: 30,
     wettest: 70,
   }

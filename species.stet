@@ -16,6 +16,8 @@ pub data Species {
   full_crown_radius: Extent,
   // The age that no plant passes.
   lifespan: Seasons,
+  // The most light that a plant can lose and still live. One whole crown overhead takes 75.
+  shade_tolerance: Percent,
   // The range of wetness that it can take root in, including both ends.
   driest: Percent = 0,
   wettest: Percent = 100,

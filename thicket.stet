@@ -7,6 +7,7 @@ import ./geometry
 import ./ground
 import ./landscape
 import ./plant
+import ./report
 import ./species
 
 pub type Seasons = species.Seasons
@@ -27,3 +28,6 @@ pub type Species = species.Species
 pub type Unsuitable = species.Unsuitable
 pub type Plant = plant.Plant
 pub type Landscape = landscape.Landscape
+pub type Cause = plant.Cause
+pub type Death = report.Death
+pub type Report = report.Report
