@@ -5,6 +5,7 @@ import ./geometry { Point }
 import ./ground { Ground }
 import ./plant { Plant, sprout }
 import ./report { Death, Report, roll, roll_of_dead }
+import ./seed { Seed, seeds_of }
 import ./species { Species, Unsuitable }
 
 pub type Landscape {
@@ -52,18 +53,61 @@ pub fn Landscape.plant(
   seedling
 }
 
-// Runs one season, in which the plants grow, shade each other, and die of shade or old age.
-pub fn Landscape.advance(edit self) -> ignorable Report {
+// Drops seeds at random all over the map. Those that land on suitable ground take root.
+pub fn Landscape.scatter(
+  edit self,
+  species: Size,
+  seed_count: Size,
+  edit rng: random.Rng,
+) -> ignorable Report {
+  require species < @species.size
+  claim result.accounts_for(old @plants, @plants) and result.deaths.is_empty()
+
+  var seeds = List<Seed>()
+  for _ in 0..seed_count {
+    position = Point { x: rng.below(@ground.width()), y: rng.below(@ground.depth()) }
+    seeds.push(Seed { species, position })
+  }
+
+  seedlings = @germinate(seeds, edit rng)
+  @plants.extend(seedlings)
+  Report { seedlings }
+}
+
+// Runs one season. The plants drop their seeds and grow. Then they shade each other, and the
+// seedlings too, and some die of shade or old age.
+pub fn Landscape.advance(edit self, edit rng: random.Rng) -> ignorable Report {
   claim result.accounts_for(old @plants, @plants)
+  claim every plant in result.seedlings { is_well_rooted(plant, @species, @ground) }
   claim every death in result.deaths { is_true_cause(death, @species) }
   claim every plant in @plants { can_live(plant, @species) }
 
+  seeds = seeds_of(@plants, @species, edit rng)
+  seedlings = @germinate(seeds, edit rng)
   var standing = @plants.map(plant => plant.grown(@species[plant.species]))
   prove roll(standing) == roll(@plants)
+  standing.extend(seedlings)
+  prove roll(standing) == roll(@plants) + roll(seedlings)
   share_light(edit standing)
   (survivors, deaths) = thin(standing, @species)
   @plants = survivors
-  Report { deaths }
+  Report { seedlings, deaths }
+}
+
+// Returns a seedling for each seed that's on suitable ground. The caller adds them to the plants.
+fn Landscape.germinate(edit self, seeds: [Seed], edit rng: random.Rng) -> List<Plant> {
+  claim identical(self, Landscape { ..old self, next_id: @next_id })
+  claim every plant in result { is_well_rooted(plant, @species, @ground) }
+
+  var seedlings = List<Plant>()
+  for seed in seeds {
+    habits = @species[seed.species]
+    if habits.objection(@ground, seed.position) is not none { continue }
+    seedlings.push(sprout(@next_id, seed.species, habits, seed.position, edit rng))
+    @next_id += 1
+  }
+
+  seedlings
 }
 
 spec fn can_live(plant: Plant, species: [Species]) -> Bool {

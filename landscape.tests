@@ -23,12 +23,12 @@ test "a lone plant grows to its full size, and dies at the end of its lifespan" 
   var land = Landscape(meadow(), [tree()]), rng = random.new(each(0..10))
   seedling = land.plant(0, middle, edit rng)
   for age in 1..seedling.lifespan {
-    expect land.advance().deaths.is_empty()
+    expect land.advance(edit rng).deaths.is_empty()
     height = min(age + 1, 10) * 10 * seedling.vigor
     expect land.plants == [Plant { ..seedling, age, height, crown_radius: height * 4 / 10 }]
   }
 
-  expect land.advance().deaths is [Death { cause: :old_age, .. }]
+  expect land.advance(edit rng).deaths is [Death { cause: :old_age, .. }]
   expect land.plants.is_empty()
 }
 
@@ -37,24 +37,66 @@ fn seedling_under_a_tree(shade_tolerance: Int) -> Landscape {
   var land = Landscape(meadow(), [tree(), Species { ..tree(), shade_tolerance }])
   var rng = random.new(1)
   land.plant(0, middle, edit rng)
-  for _ in 0..10 { land.advance() }
+  for _ in 0..10 { land.advance(edit rng) }
   land.plant(1, middle, edit rng)
   land
 }
 
 test "a seedling dies of more shade than it tolerates" {
-  var land = seedling_under_a_tree(74)
-  report = land.advance()
+  var land = seedling_under_a_tree(74), rng = random.new(1)
+  report = land.advance(edit rng)
   expect report.deaths is [Death { cause: :shade, plant: Plant { species: 1, light: 25, .. } }]
   expect report.death_count(0) == 0 and report.death_count(1) == 1
   expect land.plants.map(plant => plant.light) == [100]
 }
 
 test "a seedling that just tolerates the shade lives, and grows at a quarter of its pace" {
-  var land = seedling_under_a_tree(75)
-  land.advance()
+  var land = seedling_under_a_tree(75), rng = random.new(1)
+  land.advance(edit rng)
   before = land.plants[1]
-  land.advance()
+  land.advance(edit rng)
   expect land.plants.map(plant => plant.light) == [100, 25]
   expect land.plants[1].height - before.height == (10 * before.vigor).ceil_div(4)
+}
+
+test "scattered seeds take root only where the ground suits them" {
+  var land = Landscape(strips(), [tree(), tree()]), rng = random.new(1)
+  report = land.scatter(1, 1_000, edit rng)
+  expect land.plants == report.seedlings and report.seedling_count(0) == 0
+
+  // Two of the five strips suit it.
+  expect 350 < report.seedling_count(1) < 450
+  expect Set.of(land.plants.map(plant => plant.position.x / 10_000)) == Set.of([1, 3])
+}
+
+test "seed crosses forbidden ground if its range is long enough" {
+  (seed_range, strips_reached) = each((10_000, 1), (30_000, 2))
+  habits = Species { ..tree(), seeds_per_season: 10, seed_range }
+  var land = Landscape(strips(), [habits]), rng = random.new(1)
+  land.plant(0, Point { x: 15_000, y: 5_000 }, edit rng)
+  for _ in 0..100 { land.advance(edit rng) }
+  expect Set.of(land.plants.map(plant => plant.position.x / 10_000)).size == strips_reached
+}
+
+test "a seed that falls in deep shade counts as both a seedling and a death" {
+  var land = Landscape(meadow(), [Species { ..tree(), seeds_per_season: 3 }]), rng = random.new(1)
+  land.plant(0, middle, edit rng)
+  for _ in 0..10 { land.advance(edit rng) }
+  report = land.advance(edit rng)
+  expect report.seedling_count(0) == 3 and report.death_count(0) == 3 and land.count(0) == 1
+}
+
+test "an annual seeds before it dies" {
+  annual = Species {
+    ..tree(),
+    growth: 10_000,
+    lifespan: 1,
+    seeds_per_season: 1,
+    seed_range: 40_000,
+  }
+
+  var land = Landscape(meadow(), [Species { ..annual, shade_tolerance: 100 }]), rng = random.new(1)
+  land.plant(0, middle, edit rng)
+  expect land.advance(edit rng).deaths is [Death { cause: :old_age, .. }]
+  expect land.plants is [Plant { id: 1, age: 0, .. }]
 }

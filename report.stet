@@ -5,28 +5,38 @@ import ./plant { Cause, Plant }
 // The plant is as it was when it died.
 pub data Death { plant: Plant, cause: Cause }
 
-pub data Report { deaths: List<Death> }
+// Seedlings are as they were when they took root. One that was shaded out in its first season is in
+// both lists.
+pub data Report { seedlings: List<Plant> = [], deaths: List<Death> = [] }
+
+pub fn Report.seedling_count(self, species: Size) -> Size {
+  @seedlings.count(plant => plant.species == species)
+}
 
 pub fn Report.death_count(self, species: Size) -> Size {
   @deaths.count(death => death.plant.species == species)
 }
 
-// Whether this report tells the whole difference between two lists of plants. Each plant from
-// before is either still in its place or among the dead, and no other plant has appeared.
+// Whether this report tells the whole difference between two lists of plants. Each seedling and
+// each plant from before is either in its place or among the dead, and no other plant has appeared.
 pub spec fn Report.accounts_for(self, before: [Plant], after: [Plant]) -> Bool {
-  is_permutation(roll(after) + roll_of_dead(@deaths), roll(before))
+  is_permutation(roll(after) + roll_of_dead(@deaths), roll(before) + roll(@seedlings))
 }
 
-// Each species' count is its previous count minus its deaths.
+// Each species' count is its previous count, plus its seedlings, minus its deaths.
 pub proof fn counts_balance(report: Report, before: [Plant], after: [Plant], species: Size) {
   require report.accounts_for(before, after)
 
   claim after.count(plant => plant.species == species)
-    == before.count(plant => plant.species == species) - report.death_count(species)
+    == before.count(plant => plant.species == species)
+      + report.seedling_count(species)
+      - report.death_count(species)
 
   spec found = roll(after) + roll_of_dead(report.deaths)
-  permutation_sum(found, roll(before), each => Int(each.species == species))
+  spec expected = roll(before) + roll(report.seedlings)
+  permutation_sum(found, expected, each => Int(each.species == species))
   roll_counts(before, species)
+  roll_counts(report.seedlings, species)
   roll_counts(after, species)
   roll_of_dead_counts(report.deaths, species)
 }

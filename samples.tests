@@ -2,12 +2,15 @@
 import ./ground { Cell, Ground }
 import ./species { Species }
 
+// It drops no seeds, so that a test has only the plants that it plants.
 pub fn tree() -> Species {
   Species {
     name: "tree",
     growth: 1_000,
     full_height: 10_000,
     full_crown_radius: 4_000,
+    seeds_per_season: 0,
+    seed_range: 0,
     lifespan: 60,
     shade_tolerance: 50,
     driest: 30,

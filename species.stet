@@ -14,6 +14,11 @@ pub data Species {
   // The size that the most vigorous plants reach. A crown widens in step with the height.
   full_height: Extent,
   full_crown_radius: Extent,
+  // The seeds that a grown plant drops in a season of full light. Count only those that would
+  // sprout, which is usually a handful.
+  seeds_per_season: Size,
+  // The farthest that a seed lands from its parent.
+  seed_range: Length,
   // The age that no plant passes.
   lifespan: Seasons,
   // The most light that a plant can lose and still live. One whole crown overhead takes 75.

@@ -1,0 +1,46 @@
+// How many seeds a plant drops, and where they land.
+import random
+import ./geometry { Length, Point }
+import ./plant { Plant }
+import ./species { Species }
+
+pub data Seed { species: Size, position: Point }
+
+// Returns the seeds that these plants drop in one season, wherever they land.
+pub fn seeds_of(plants: [Plant], species: [Species], edit rng: random.Rng) -> List<Seed> {
+  var seeds = List<Seed>()
+  for parent in plants {
+    habits = species[parent.species]
+    for _ in 0..seed_count(parent, habits, edit rng) {
+      position = landing_point(parent.position, habits.seed_range, edit rng)
+      seeds.push(Seed { species: parent.species, position })
+    }
+  }
+
+  seeds
+}
+
+// A plant seeds once it's half its species' full height, in proportion to its light. A fraction of
+// a seed is the chance of one more.
+fn seed_count(parent: Plant, habits: Species, edit rng: random.Rng) -> Int {
+  claim 0 <= result <= habits.seeds_per_season
+
+  if 2 * parent.height < habits.full_height { return 0 }
+  (habits.seeds_per_season * parent.light + rng.below(100)) / 100
+}
+
+// Most seeds fall near the parent, which is what makes clumps. Each has its own reach, and lands
+// anywhere within that.
+fn landing_point(parent: Point, seed_range: Length, edit rng: random.Rng) -> Point {
+  claim parent.squared_distance(result) <= seed_range * seed_range
+
+  reach = rng.between(0, seed_range)
+
+  // allow(may-not-terminate): each try has better than an even chance of being inside the circle
+  loop {
+    x = parent.x + rng.between(-reach, reach)
+    y = parent.y + rng.between(-reach, reach)
+    point = Point { x, y }
+    if parent.squared_distance(point) <= reach * reach { return point }
+  }
+}
