@@ -14,3 +14,15 @@ pub data Point { x: Coordinate, y: Coordinate }
 pub fn Point.squared_distance(self, other: Point) -> Int {
   (@x - other.x) * (@x - other.x) + (@y - other.y) * (@y - other.y)
 }
+
+// A region that includes its edge. A rectangle is given by any two opposite corners.
+pub type Area = circle(center: Point, radius: Length) | rectangle(corner: Point, opposite: Point)
+
+pub fn Area.has(self, point: Point) -> Bool {
+  match self {
+    :circle(center, radius) => center.squared_distance(point) <= radius * radius
+    :rectangle(a, b) => {
+      min(a.x, b.x) <= point.x <= max(a.x, b.x) and min(a.y, b.y) <= point.y <= max(a.y, b.y)
+    }
+  }
+}

@@ -1,10 +1,10 @@
 // The plants that stand on a map, and every change that can be made to them.
 import random
 import ./canopy { light_among, light_on_each }
-import ./geometry { Point }
+import ./geometry { Area, Point }
 import ./ground { Ground }
 import ./plant { Plant, sprout }
-import ./report { Death, Report, roll, roll_of_dead }
+import ./report { Death, Report, roll, roll_ignores_order, roll_of_dead }
 import ./seed { Seed, seeds_of }
 import ./species { Species, Unsuitable }
 
@@ -79,7 +79,7 @@ pub fn Landscape.scatter(
 pub fn Landscape.advance(edit self, edit rng: random.Rng) -> ignorable Report {
   claim result.accounts_for(old @plants, @plants)
   claim every plant in result.seedlings { is_well_rooted(plant, @species, @ground) }
-  claim every death in result.deaths { is_true_cause(death, @species) }
+  claim every death in result.deaths { died_naturally(death, @species) }
   claim every plant in @plants { can_live(plant, @species) }
 
   seeds = seeds_of(@plants, @species, edit rng)
@@ -92,6 +92,22 @@ pub fn Landscape.advance(edit self, edit rng: random.Rng) -> ignorable Report {
   (survivors, deaths) = thin(standing, @species)
   @plants = survivors
   Report { seedlings, deaths }
+}
+
+// Removes the plants whose stems are in an area. The ground is left as it was, so seed can fill the
+// area again.
+pub fn Landscape.clear(edit self, area: Area) -> ignorable Report {
+  claim result.accounts_for(old @plants, @plants) and result.seedlings.is_empty()
+  claim @plants == (old @plants).filter(plant => not area.has(plant.position))
+  claim every death in result.deaths { death.cause == :cleared and area.has(death.plant.position) }
+
+  felled = @plants.filter(plant => area.has(plant.position))
+  deaths = felled.map(plant => Death { plant, cause: :cleared })
+  @plants.retain(plant => not area.has(plant.position))
+  prove roll_of_dead(deaths) == roll(felled)
+  prove is_permutation(@plants + felled, old @plants)
+  proof roll_ignores_order(@plants, felled, old @plants)
+  Report { deaths }
 }
 
 // Returns a seedling for each seed that's on suitable ground. The caller adds them to the plants.
@@ -116,11 +132,12 @@ spec fn can_live(plant: Plant, species: [Species]) -> Bool {
     and plant.light + species[plant.species].shade_tolerance >= 100
 }
 
-spec fn is_true_cause(death: Death, species: [Species]) -> Bool {
+spec fn died_naturally(death: Death, species: [Species]) -> Bool {
   plant = death.plant
   plant.species < species.size and match death.cause {
     :old_age => plant.age >= plant.lifespan
     :shade => plant.light + species[plant.species].shade_tolerance < 100
+    :cleared => false
   }
 }
 
@@ -142,7 +159,7 @@ fn share_light(edit plants: [Plant]) {
 fn thin(plants: [Plant], species: [Species]) -> (List<Plant>, List<Death>) {
   claim is_permutation(roll(result.0) + roll_of_dead(result.1), roll(plants))
   claim every plant in result.0 { can_live(plant, species) and plants.has(plant) }
-  claim every death in result.1 { is_true_cause(death, species) }
+  claim every death in result.1 { died_naturally(death, species) }
 
   var survivors = List<Plant>(), deaths = List<Death>()
   for at, plant in plants {

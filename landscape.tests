@@ -100,3 +100,24 @@ test "an annual seeds before it dies" {
   expect land.advance(edit rng).deaths is [Death { cause: :old_age, .. }]
   expect land.plants is [Plant { id: 1, age: 0, .. }]
 }
+
+test "clearing goes by the stem, and spares a crown that only hangs over the area" {
+  var land = Landscape(meadow(), [tree()]), rng = random.new(1)
+  inside = land.plant(0, Point { x: 55_000, y: 50_000 }, edit rng)
+  outside = land.plant(0, Point { x: 55_001, y: 50_000 }, edit rng)
+  expect land.clear(:circle(middle, 5_000)).deaths == [Death { plant: inside, cause: :cleared }]
+  expect land.plants == [outside]
+  expect land.clear(:circle(middle, 5_000)).deaths.is_empty()
+}
+
+test "felling a tree gives its light to the sapling under it" {
+  var land = Landscape(meadow(), [Species { ..tree(), shade_tolerance: 80 }]), rng = random.new(1)
+  land.plant(0, middle, edit rng)
+  for _ in 0..10 { land.advance(edit rng) }
+  land.plant(0, Point { x: 51_000, y: 50_000 }, edit rng)
+  land.advance(edit rng)
+  expect land.plants.map(plant => plant.light) == [100, 25]
+  land.clear(:circle(middle, 0))
+  land.advance(edit rng)
+  expect land.plants.map(plant => plant.light) == [100]
+}

@@ -29,7 +29,7 @@ pub data Plant {
   lifespan: Seasons,
 }
 
-pub type Cause = old_age | shade
+pub type Cause = old_age | shade | cleared
 
 // Makes a seedling, which has one season's growth. Its lifespan is drawn from the last third of its
 // species', so that plants of one age don't all fall at once.

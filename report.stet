@@ -63,3 +63,10 @@ proof fn roll_of_dead_counts(deaths: [Death], species: Size) {
   claim roll_of_dead(deaths).sum(each => Int(each.species == species))
     == deaths.count(death => death.plant.species == species)
 }
+
+pub proof fn roll_ignores_order(first: [Plant], second: [Plant], all: [Plant]) {
+  require is_permutation(first + second, all)
+  claim is_permutation(roll(first) + roll(second), roll(all))
+
+  permutation_map(first + second, all, identity)
+}

@@ -20,6 +20,7 @@ pub type Coordinate = geometry.Coordinate
 
 pub type Length = geometry.Length
 pub type Point = geometry.Point
+pub type Area = geometry.Area
 pub type Percent = ground.Percent
 pub type Cell = ground.Cell
 pub type Ground = ground.Ground
