@@ -71,7 +71,7 @@ test "scattered seeds take root only where the ground suits them" {
 
 test "seed crosses forbidden ground if its range is long enough" {
   (seed_range, strips_reached) = each((10_000, 1), (30_000, 2))
-  habits = Species { ..tree(), seeds_per_season: 10, seed_range }
+  habits = Species { ..tree(), seeds_per_season: 10.0, seed_range }
   var land = Landscape(strips(), [habits]), rng = random.new(1)
   land.plant(0, Point { x: 15_000, y: 5_000 }, edit rng)
   for _ in 0..100 { land.advance(edit rng) }
@@ -79,7 +79,7 @@ test "seed crosses forbidden ground if its range is long enough" {
 }
 
 test "a seed that falls in deep shade counts as both a seedling and a death" {
-  var land = Landscape(meadow(), [Species { ..tree(), seeds_per_season: 3 }]), rng = random.new(1)
+  var land = Landscape(meadow(), [Species { ..tree(), seeds_per_season: 3.0 }]), rng = random.new(1)
   land.plant(0, middle, edit rng)
   for _ in 0..10 { land.advance(edit rng) }
   report = land.advance(edit rng)
@@ -91,7 +91,7 @@ test "an annual seeds before it dies" {
     ..tree(),
     growth: 10_000,
     lifespan: 1,
-    seeds_per_season: 1,
+    seeds_per_season: 1.0,
     seed_range: 40_000,
   }
 

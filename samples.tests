@@ -9,7 +9,7 @@ pub fn tree() -> Species {
     growth: 1_000,
     full_height: 10_000,
     full_crown_radius: 4_000,
-    seeds_per_season: 0,
+    seeds_per_season: 0.0,
     seed_range: 0,
     lifespan: 60,
     shade_tolerance: 50,

@@ -23,10 +23,9 @@ pub fn seeds_of(plants: [Plant], species: [Species], edit rng: random.Rng) -> Li
 // A plant seeds once it's half its species' full height, in proportion to its light. A fraction of
 // a seed is the chance of one more.
 fn seed_count(parent: Plant, habits: Species, edit rng: random.Rng) -> Int {
-  claim 0 <= result <= habits.seeds_per_season
-
   if 2 * parent.height < habits.full_height { return 0 }
-  (habits.seeds_per_season * parent.light + rng.below(100)) / 100
+  expected = habits.seeds_per_season * F64(parent.light) / 100.0
+  (expected + rng.float()).to_int() else panic("a SeedRate fits in an Int")
 }
 
 // Most seeds fall near the parent, which is what makes clumps. Each has its own reach, and lands

@@ -4,7 +4,7 @@ import ./samples { tree }
 
 const origin = Point { x: 0, y: 0 }
 
-fn seeds_from(height: Int, light: Int, seeds_per_season: Int, parents: Int) -> List<Seed> {
+fn seeds_from(height: Int, light: Int, seeds_per_season: F64, parents: Int) -> List<Seed> {
   var rng = random.new(1)
   habits = Species { ..tree(), seeds_per_season, seed_range: 10_000 }
   parent = Plant { ..sprout(0, 1, habits, origin, edit rng), height, light }
@@ -12,21 +12,26 @@ fn seeds_from(height: Int, light: Int, seeds_per_season: Int, parents: Int) -> L
 }
 
 test "a plant seeds from half its species' height" {
-  expect seeds_from(height: 4_999, light: 100, seeds_per_season: 8, parents: 1).is_empty()
-  seeds = seeds_from(height: 5_000, light: 100, seeds_per_season: 8, parents: 1)
+  expect seeds_from(height: 4_999, light: 100, seeds_per_season: 8.0, parents: 1).is_empty()
+  seeds = seeds_from(height: 5_000, light: 100, seeds_per_season: 8.0, parents: 1)
   expect seeds.size == 8 and seeds.all(seed => seed.species == 1)
 }
 
 test "a shaded plant drops fewer seeds, and fractions of a seed add up" {
-  expect seeds_from(height: 5_000, light: 25, seeds_per_season: 8, parents: 1).size == 2
-  expect seeds_from(height: 5_000, light: 0, seeds_per_season: 8, parents: 1_000).is_empty()
+  expect seeds_from(height: 5_000, light: 25, seeds_per_season: 8.0, parents: 1).size == 2
+  expect seeds_from(height: 5_000, light: 0, seeds_per_season: 8.0, parents: 1_000).is_empty()
   expect 900
-    < seeds_from(height: 5_000, light: 10, seeds_per_season: 1, parents: 10_000).size
+    < seeds_from(height: 5_000, light: 10, seeds_per_season: 1.0, parents: 10_000).size
     < 1_100
 }
 
+test "a species can drop less than one seed a season" {
+  seeds = seeds_from(height: 5_000, light: 100, seeds_per_season: 0.1, parents: 10_000)
+  expect 900 < seeds.size < 1_100
+}
+
 test "seeds fall all around, mostly nearby, and a few near the end of their range" {
-  seeds = seeds_from(height: 5_000, light: 100, seeds_per_season: 10_000, parents: 1)
+  seeds = seeds_from(height: 5_000, light: 100, seeds_per_season: 10_000.0, parents: 1)
   distances = seeds.map(seed => origin.squared_distance(seed.position).isqrt())
   expect distances.count(distance => distance < 5_000) > 7_000
   expect distances.max() is some(farthest) and 9_500 < farthest <= 10_000

@@ -7,6 +7,9 @@ pub type Extent = Int where 1 <= it <= 1_000_000
 
 pub type Seasons = Int where it >= 1
 
+// The limit is only there to keep a count of seeds exact. Memory runs out long before it.
+pub type SeedRate = F64 where 0.0 <= it <= 1e12
+
 pub data Species {
   name: Text,
   // The height that the most vigorous plants gain in a season of full light.
@@ -15,8 +18,8 @@ pub data Species {
   full_height: Extent,
   full_crown_radius: Extent,
   // The seeds that a grown plant drops in a season of full light. Count only those that would
-  // sprout, which is usually a handful.
-  seeds_per_season: Size,
+  // sprout, which is often less than one.
+  seeds_per_season: SeedRate,
   // The farthest that a seed lands from its parent.
   seed_range: Length,
   // The age that no plant passes.

@@ -10,6 +10,8 @@ import ./plant
 import ./report
 import ./species
 
+pub type SeedRate = species.SeedRate
+
 pub type Seasons = species.Seasons
 
 pub type Vigor = plant.Vigor

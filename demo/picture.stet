@@ -1,0 +1,87 @@
+// Draws landscapes from above, as SVG. One unit of the picture is 10 cm.
+import markup
+import thicket { Cell, Ground, Landscape, Point }
+
+const unit = 100
+const margin = 40
+const title_height = 200
+
+// The color of each species, by its position in the landscape's list.
+const palette: List<(Int, Int, Int)> = [
+  (190, 215, 90),
+  (60, 140, 65),
+  (80, 175, 165),
+  (200, 140, 70),
+]
+
+// Lays panels out two to a row, above a key to the species.
+pub fn sheet(panels: [Html], land: Landscape) -> Html {
+  across = land.ground.width() / unit + margin
+  down = land.ground.depth() / unit + title_height
+  var parts = List<Html>()
+  for at, panel in panels {
+    x = margin + at % 2 * across
+    y = title_height + at / 2 * down
+    parts.push("<g transform='translate({x} {y})'>{panel}</g>")
+  }
+
+  (width, height) = (margin + 2 * across, panels.size.ceil_div(2) * down + title_height)
+  for at, species in land.species {
+    (x, y) = (margin + 30 + 320 * at, height - title_height / 3)
+    parts.push("<circle cx='{x}' cy='{y}' r='28' fill='{color(at, 100)}'/>")
+    parts.push("<text x='{x + 45}' y='{y + 20}'>{species.name}</text>")
+  }
+
+  """
+    <svg xmlns='http://www.w3.org/2000/svg' viewBox='0 0 {width} {height}' font-family='sans-serif' font-size='60'>
+    <rect width='{width}' height='{height}' fill='white'/>{parts}</svg>
+    """
+}
+
+pub fn panel(title: Str, land: Landscape) -> Html {
+  var crowns = List<Html>()
+  for plant in land.plants.sorted_by(each => each.height) {
+    (x, y) = (plant.position.x / unit, plant.position.y / unit)
+    radius = plant.crown_radius.ceil_div(unit)
+
+    // Taller plants are brighter, as they would be in the sun.
+    brightness = 60 + 40 * plant.height / land.species[plant.species].full_height
+    fill = color(plant.species, brightness)
+    crowns.push("<circle cx='{x}' cy='{y}' r='{radius}' fill='{fill}'/>")
+  }
+
+  """
+    <text y='-75'>{title}</text>{terrain(land.ground)}
+    <g stroke='#23351f' stroke-width='2'>{crowns}</g>
+    """
+}
+
+fn terrain(ground: Ground) -> List<Html> {
+  size = ground.cell_size / unit
+  var squares = List<Html>()
+  for row in 0..ground.rows {
+    for column in 0..ground.columns {
+      corner = Point { x: column * ground.cell_size, y: row * ground.cell_size }
+      fill = cell_color(ground.cell_at(corner) else panic("a cell's corner is on the map"))
+
+      // Squares overlap a little, so that no seams show between them.
+      squares.push("""
+        <rect x='{column * size}' y='{row * size}' width='{size + 4}' height='{size + 4}' fill='{fill}'/>
+        """)
+    }
+  }
+
+  squares
+}
+
+fn cell_color(cell: Cell) -> Text {
+  match cell {
+    :forbidden => "rgb(90,150,215)"
+    :soil(wetness) => "rgb({238 - wetness},{226 - wetness * 3 / 4},{195 - wetness * 3 / 4})"
+  }
+}
+
+fn color(species: Size, brightness: Int) -> Text {
+  (red, green, blue) = palette[species]
+  "rgb({red * brightness / 100},{green * brightness / 100},{blue * brightness / 100})"
+}
