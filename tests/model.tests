@@ -1,0 +1,200 @@
+// Runs random landscapes through the public calls, and checks every step against a plain model of
+// the rules. The model uses none of the package's own arithmetic.
+import math { pi }
+import random
+import thicket { Area, Cell, Ground, Landscape, Plant, Point, Report, Species }
+
+// The map is 4 by 3 cells of 2 m.
+const columns = 4
+const rows = 3
+const cell_size = 2_000
+
+// It's in decimeters, and may be off the map.
+data Spot { x: Int, y: Int } where -10 <= x <= 90 and -10 <= y <= 70
+
+type Kind = Int where 0 <= it < 3
+type Few = Int where 0 <= it <= 12
+type Step = plant(Kind, Spot) | scatter(Kind, Few) | advance(Few) | clear(Spot, Spot)
+
+fn Spot.point(self) -> Point { Point { x: @x * 100, y: @y * 100 } }
+
+fn random_species(edit rng: random.Rng) -> Species {
+  Species {
+    name: "any",
+    growth: rng.between(500, 2_500),
+    full_height: 2_000,  // This is the same for all, so that there are ties.
+    full_crown_radius: rng.between(1_000, 2_000),
+    seeds_per_season: 2.0 * rng.float(),
+    seed_range: rng.between(0, 4_000),
+    lifespan: rng.between(1, 12),
+    shade_tolerance: rng.between(0, 10) * 10,
+    driest: rng.between(0, 4) * 10,
+    wettest: rng.between(6, 10) * 10,
+  }
+}
+
+fn random_cell(edit rng: random.Rng) -> Cell {
+  if rng.chance(0.2) { :forbidden } else { :soil(rng.between(0, 10) * 10) }
+}
+
+fn suits(cells: [Cell], habits: Species, point: Point) -> Bool {
+  if point.x < 0 or point.y < 0 { return false }
+  (column, row) = (point.x / cell_size, point.y / cell_size)
+  if column >= columns or row >= rows { return false }
+  cells[row * columns + column] is :soil(wetness) and habits.driest <= wetness <= habits.wettest
+}
+
+fn distance(a: Point, b: Point) -> F64 { (F64(a.x - b.x).powi(2) + F64(a.y - b.y).powi(2)).sqrt() }
+
+// The textbook formula, as two sectors less a kite.
+fn common_area(a: Plant, b: Plant) -> F64 {
+  (r, s, d) = (F64(a.crown_radius), F64(b.crown_radius), distance(a.position, b.position))
+  if d >= r + s { return 0.0 }
+  if d <= (r - s).abs() { return pi * min(r, s).powi(2) }
+  kite = ((r + s - d) * (d + r - s) * (d - r + s) * (d + r + s)).sqrt() / 2.0
+  r * r * ((d * d + r * r - s * s) / (2.0 * d * r)).acos()
+    + s * s * ((d * d + s * s - r * r) / (2.0 * d * s)).acos()
+    - kite
+}
+
+fn exact_light(plant: Plant, standing: [Plant]) -> F64 {
+  var shaded = 0.0
+  for other in standing {
+    if other.id == plant.id or other.height < plant.height { continue }
+    shaded += common_area(plant, other) * if other.height == plant.height { 0.5 } else { 1.0 }
+  }
+
+  layers = shaded / (pi * F64(plant.crown_radius).powi(2))
+  100.0 * 0.25.pow(layers.floor()) * (1.0 - 0.75 * (layers - layers.floor()))
+}
+
+fn a_season_older(plant: Plant, habits: Species) -> Plant {
+  gain = ((habits.growth * plant.vigor).ceil_div(100) * plant.light).ceil_div(100)
+  height = min(plant.height + gain, (habits.full_height * plant.vigor).ceil_div(100))
+  crown_radius = (habits.full_crown_radius * height).ceil_div(habits.full_height)
+  Plant { ..plant, height, crown_radius, age: plant.age + 1 }
+}
+
+fn check_season(before: Landscape, report: Report, after: Landscape) {
+  for seedling in report.seedlings {
+    habits = before.species[seedling.species]
+    expect before.plants.any(parent => {
+      parent.species == seedling.species
+        and parent.height * 2 >= habits.full_height
+        and distance(parent.position, seedling.position) <= F64(habits.seed_range)
+    })
+  }
+
+  older = before.plants.map(plant => a_season_older(plant, before.species[plant.species]))
+  standing = older + report.seedlings
+  found = (after.plants + report.deaths.map(death => death.plant)).sorted_by(plant => plant.id)
+  expect found.size == standing.size
+  for at, plant in found {
+    expect plant == Plant { ..standing[at], light: plant.light }
+
+    // Light is rounded down to a whole percent, after each overlap has been rounded up a little.
+    exact = exact_light(plant, standing)
+    expect exact - 1.05 < F64(plant.light) <= exact + 1e-6
+
+    habits = before.species[plant.species]
+    cause = report.deaths.first_where(death => death.plant.id == plant.id)?.cause
+    if plant.age >= plant.lifespan {
+      expect cause == :old_age and plant.age <= habits.lifespan
+    } else if 100 - plant.light > habits.shade_tolerance {
+      expect cause == :shade
+    } else {
+      expect cause is none
+    }
+  }
+}
+
+// Checks what has to hold after a change of any kind.
+fn check_books(before: Landscape, report: Report, after: Landscape, cells: [Cell]) {
+  for kind in 0..3 {
+    expected = before.count(kind) + report.seedling_count(kind) - report.death_count(kind)
+    expect after.count(kind) == expected
+    expect after.plants.count(plant => plant.species == kind) == expected
+  }
+
+  expect after.plants.map(plant => plant.id).is_sorted()
+  for plant in report.seedlings {
+    expect plant.age == 0 and suits(cells, after.species[plant.species], plant.position)
+  }
+}
+
+// Takes a step, and returns the seedlings that it added.
+fn take_step(edit land: Landscape, step: Step, cells: [Cell], edit rng: random.Rng) -> List<Plant> {
+  before = land
+  match step {
+    :plant(kind, spot) => {
+      is_suitable = suits(cells, land.species[kind], spot.point())
+      seedling = land.plant(kind, spot.point(), edit rng) catch _ {
+        expect not is_suitable and land.plants == before.plants
+        return []
+      }
+
+      expect is_suitable and land.plants == before.plants + [seedling]
+      [seedling]
+    }
+    :scatter(kind, count) => {
+      report = land.scatter(kind, count, edit rng)
+      check_books(before, report, land, cells)
+      expect land.plants == before.plants + report.seedlings
+      expect report.seedling_count(kind) == report.seedlings.size and report.seedlings.size <= count
+      report.seedlings
+    }
+    :advance(seasons) => {
+      var seedlings = List<Plant>()
+      for _ in 0..seasons {
+        last = land
+        report = land.advance(edit rng)
+        check_books(last, report, land, cells)
+        check_season(last, report, land)
+        seedlings.extend(report.seedlings)
+      }
+
+      seedlings
+    }
+    :clear(a, b) => {
+      report = land.clear(Area.rectangle(a.point(), b.point()))
+      check_books(before, report, land, cells)
+      expect land.plants == before.plants.filter(plant => not is_between(plant, a, b))
+      felled = before.plants.filter(plant => is_between(plant, a, b))
+      expect report.deaths.map(death => death.plant) == felled
+      expect report.deaths.all(death => death.cause == :cleared)
+      []
+    }
+  }
+}
+
+fn is_between(plant: Plant, a: Spot, b: Spot) -> Bool {
+  (x, y) = (plant.position.x, plant.position.y)
+  (x - a.x * 100) * (x - b.x * 100) <= 0 and (y - a.y * 100) * (y - b.y * 100) <= 0
+}
+
+fn play(steps: [Step], seed: Int) -> List<Plant> {
+  var rng = random.new(seed), ids = Set<Int>()
+  cells = List.filled_by(columns * rows, _ => random_cell(edit rng))
+  species = List.filled_by(3, _ => random_species(edit rng))
+  var land = Landscape(Ground(columns, cell_size, cells), species)
+  for step in steps {
+    for seedling in take_step(edit land, step, cells, edit rng) {
+      expect not ids.has(seedling.id)
+      ids.add(seedling.id)
+    }
+  }
+
+  land.plants
+}
+
+test "any run of calls follows the model" (steps: List<Step>, seed: Int) {
+  set_time_limit(120s)
+  _ = play(steps, seed)
+}
+
+test "crowded landscapes follow the model, and a seed repeats its landscape" {
+  var steps: List<Step> = [:scatter(0, 12), :scatter(1, 12), :scatter(2, 12)]
+  steps.extend([:advance(12), :clear(Spot { x: 0, y: 0 }, Spot { x: 40, y: 40 }), :advance(12)])
+  seed = each(0..20)
+  expect play(steps, seed) == play(steps, seed)
+}
