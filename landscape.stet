@@ -4,7 +4,7 @@ import ./canopy { light_among, light_on_each }
 import ./geometry { Area, Point }
 import ./ground { Ground }
 import ./plant { Plant, sprout }
-import ./report { Death, Report, roll, roll_ignores_order, roll_of_dead }
+import ./report { Death, Report, counts_balance, roll, roll_ignores_order, roll_of_dead }
 import ./seed { Seed, seeds_of }
 import ./species { Species, Unsuitable }
 
@@ -32,6 +32,11 @@ pub fn Landscape.new(take ground: Ground, take species: List<Species>) -> Landsc
 // The number of living plants of a species.
 pub fn Landscape.count(self, species: Size) -> Size {
   @plants.count(plant => plant.species == species)
+}
+
+spec fn Landscape.is_balanced(self, before: Landscape, report: Report, species: Size) -> Bool {
+  @count(species)
+    == before.count(species) + report.seedling_count(species) - report.death_count(species)
 }
 
 // Plants one seedling, and returns it.
@@ -62,6 +67,9 @@ pub fn Landscape.scatter(
 ) -> ignorable Report {
   require species < @species.size
   claim result.accounts_for(old @plants, @plants) and result.deaths.is_empty()
+  claim every kind: Size { @is_balanced(old self, result, kind) } by {
+    counts_balance(result, old @plants, @plants, kind)
+  }
 
   var seeds = List<Seed>()
   for _ in 0..seed_count {
@@ -78,6 +86,10 @@ pub fn Landscape.scatter(
 // seedlings too, and some die of shade or old age.
 pub fn Landscape.advance(edit self, edit rng: random.Rng) -> ignorable Report {
   claim result.accounts_for(old @plants, @plants)
+  claim every kind: Size { @is_balanced(old self, result, kind) } by {
+    counts_balance(result, old @plants, @plants, kind)
+  }
+
   claim every plant in result.seedlings { is_well_rooted(plant, @species, @ground) }
   claim every death in result.deaths { died_naturally(death, @species) }
   claim every plant in @plants { can_live(plant, @species) }
@@ -98,6 +110,10 @@ pub fn Landscape.advance(edit self, edit rng: random.Rng) -> ignorable Report {
 // area again.
 pub fn Landscape.clear(edit self, area: Area) -> ignorable Report {
   claim result.accounts_for(old @plants, @plants) and result.seedlings.is_empty()
+  claim every kind: Size { @is_balanced(old self, result, kind) } by {
+    counts_balance(result, old @plants, @plants, kind)
+  }
+
   claim @plants == (old @plants).filter(plant => not area.has(plant.position))
   claim every death in result.deaths { death.cause == :cleared and area.has(death.plant.position) }
 
