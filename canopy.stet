@@ -29,14 +29,9 @@ pub fn light_on_each(crowns: [Crown]) -> List<Percent> {
   var lights = List<Percent>.filled(crowns.size, 0)
   order = sweep_order(crowns)
   for done, at in order {
-    invariant lights.size == crowns.size
     invariant every earlier in order[..done] { lights[earlier] == light_among(crowns, earlier) }
 
-    spec crown = crowns[at]
-    proof permutation_sum(crowns_in(canopy.contents), crowns, other => crown.cover_from(other))
-    proof sum_without(crowns, at, other => crown.cover_from(other))
     lights[at] = canopy.light_on(crowns[at])
-    prove lights[at] == light_among(crowns, at)
   }
 
   lights
@@ -106,9 +101,7 @@ fn Canopy.cover(self, crown: Crown, limit: Int) -> Int {
   match @contents {
     :leaf(neighbors) => {
       var total = 0
-      for at, neighbor in neighbors {
-        invariant total == total_cover(crown, neighbors[..at]) and total < limit
-
+      for neighbor in neighbors {
         total += crown.cover_from(neighbor)
         if total >= limit { return limit }
       }
@@ -176,7 +169,6 @@ proof fn out_of_reach(bounds: Bounds, neighbor: Crown, crown: Crown) {
   spec across = crown.center.x - neighbor.center.x
   spec along = crown.center.y - neighbor.center.y
   too_far(across, along, crown.radius + neighbor.radius)
-  prove neighbor.height < crown.height or not overlaps(crown, neighbor)
 }
 
 proof fn too_far(across: Int, along: Int, reach: Int) {

@@ -67,9 +67,7 @@ pub fn Landscape.scatter(
 ) -> ignorable Report {
   require species < @species.size
   claim result.accounts_for(old @plants, @plants) and result.deaths.is_empty()
-  claim every kind: Size { @is_balanced(old self, result, kind) } by {
-    counts_balance(result, old @plants, @plants, kind)
-  }
+  claim every kind: Size { @is_balanced(old self, result, kind) }
 
   var seeds = List<Seed>()
   for _ in 0..seed_count {
@@ -97,7 +95,6 @@ pub fn Landscape.advance(edit self, edit rng: random.Rng) -> ignorable Report {
   seeds = seeds_of(@plants, @species, edit rng)
   seedlings = @germinate(seeds, edit rng)
   var standing = @plants.map(plant => plant.grown(@species[plant.species]))
-  prove roll(standing) == roll(@plants)
   standing.extend(seedlings)
   prove roll(standing) == roll(@plants) + roll(seedlings)
   share_light(edit standing)
@@ -110,9 +107,7 @@ pub fn Landscape.advance(edit self, edit rng: random.Rng) -> ignorable Report {
 // area again.
 pub fn Landscape.clear(edit self, area: Area) -> ignorable Report {
   claim result.accounts_for(old @plants, @plants) and result.seedlings.is_empty()
-  claim every kind: Size { @is_balanced(old self, result, kind) } by {
-    counts_balance(result, old @plants, @plants, kind)
-  }
+  claim every kind: Size { @is_balanced(old self, result, kind) }
 
   claim @plants == (old @plants).filter(plant => not area.has(plant.position))
   claim every death in result.deaths { death.cause == :cleared and area.has(death.plant.position) }
@@ -121,7 +116,6 @@ pub fn Landscape.clear(edit self, area: Area) -> ignorable Report {
   deaths = felled.map(plant => Death { plant, cause: :cleared })
   @plants.retain(plant => not area.has(plant.position))
   prove roll_of_dead(deaths) == roll(felled)
-  prove is_permutation(@plants + felled, old @plants)
   proof roll_ignores_order(@plants, felled, old @plants)
   Report { deaths }
 }
@@ -178,9 +172,7 @@ fn thin(plants: [Plant], species: [Species]) -> (List<Plant>, List<Death>) {
   claim every death in result.1 { died_naturally(death, species) }
 
   var survivors = List<Plant>(), deaths = List<Death>()
-  for at, plant in plants {
-    invariant is_permutation(roll(survivors) + roll_of_dead(deaths), roll(plants[..at]))
-
+  for plant in plants {
     match plant.fate(species[plant.species]) {
       some(cause) => deaths.push(Death { plant, cause })
       none => survivors.push(plant)

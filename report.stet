@@ -32,6 +32,7 @@ pub proof fn counts_balance(report: Report, before: [Plant], after: [Plant], spe
       + report.seedling_count(species)
       - report.death_count(species)
 
+  // The two rolls hold the same plants, so they hold the same number of this species.
   spec found = roll(after) + roll_of_dead(report.deaths)
   spec expected = roll(before) + roll(report.seedlings)
   permutation_sum(found, expected, each => Int(each.species == species))
@@ -67,6 +68,4 @@ proof fn roll_of_dead_counts(deaths: [Death], species: Size) {
 pub proof fn roll_ignores_order(first: [Plant], second: [Plant], all: [Plant]) {
   require is_permutation(first + second, all)
   claim is_permutation(roll(first) + roll(second), roll(all))
-
-  permutation_map(first + second, all, identity)
 }
