@@ -13,3 +13,15 @@
 4. Where crowns overlap, only the shorter plant loses light, and equals share the loss.
 5. Clearing an area removes the plants that stand in it, and touches no others.
 6. The same species, ground, calls and random numbers give the same landscape.
+
+## Other rules
+- Each plant draws a vigor from 75% to 100% when it takes root. That scales its growth and its full height.
+- Each plant draws its own lifespan, from the last third of its species'.
+- A seedling has age 0, and one season's growth in full light.
+- A plant seeds and grows on the light that it got the season before, so it answers a new gap a season late. One that was just planted or scattered counts as having had full light.
+- A plant still casts shade in the season that it dies.
+- A plant that's both too old and too shaded dies of old age.
+- Light is a whole percentage, rounded down, so any shade at all costs at least 1%. Growth is rounded up to a whole millimeter.
+- The shade from several neighbors is added up and spread evenly over a crown, even if they all hang over the same side of it.
+- Only the stem needs suitable ground. A crown may hang over forbidden ground or the map's edge.
+- A seed that lands off the map or on unsuitable ground is lost, and counts as neither a seedling nor a death.

@@ -1,2 +1,79 @@
 # thicket
-A package that populates a landscape by seeding, shading and thinning individual plants.
+A package that populates a landscape by seeding, shading and thinning individual plants. You describe the species and the ground, and supply the random numbers. It gives back each plant's position, size and age. Clumps, clearings and mixed ages come from who won the light.
+
+Add it to a program with `stet add PATH/TO/THIS/FOLDER local/thicket`. All lengths are whole millimeters.
+
+```stet
+import local/thicket { Area, Ground, Landscape, Point, Species }
+import random
+
+const birch = Species {
+  name: "birch",
+  growth: 1_000,  // A meter a season, in full light.
+  full_height: 18_000,
+  full_crown_radius: 3_500,
+  seeds_per_season: 0.8,
+  seed_range: 40_000,
+  lifespan: 60,
+  shade_tolerance: 30,  // It dies if it loses more than 30% of its light.
+  driest: 20,
+  wettest: 75,
+}
+
+fn main() {
+  // Two columns of 50 m cells: damp soil, a lake, drier soil and a bog.
+  ground = Ground(2, 50_000, [:soil(60), :forbidden, :soil(30), :soil(95)])
+  var land = Landscape(ground, [birch]), rng = random.new(1)
+
+  // A species is named by its position in the list, so birch is 0.
+  land.scatter(species: 0, seed_count: 20, edit rng)
+  for _ in 0..100 { land.advance(edit rng) }
+
+  report = land.clear(Area.circle(Point { x: 25_000, y: 25_000 }, 20_000))
+  Console.print("Felled {report.deaths.size}, and left {land.count(0)}")
+  for _ in 0..20 { land.advance(edit rng) }
+
+  for plant in land.plants {
+    Console.print("{plant.position.x}, {plant.position.y}: {plant.height} mm, age {plant.age}")
+  }
+}
+```
+
+demo/main.stet grows four species along a stream, fells part of the wood, and draws it growing back in wood.svg. Build and run it with `stet build demo/main.stet -o tmp/demo && tmp/demo`.
+
+## Calls
+| Call | What it does |
+|-|-|
+| `Ground(columns, cell_size, cells)` | Makes a map from its cells, row by row. Each is `:forbidden`, or `:soil` with a wetness from 0 to 100. It fails if they don't make a rectangle. |
+| `Landscape(ground, species)` | Makes a bare landscape. |
+| `scatter(species, seed_count, edit rng)` | Drops seeds all over the map. Those on suitable ground take root. |
+| `plant(species, position, edit rng)` | Plants one seedling and returns it, or fails with `:off_map`, `:forbidden`, `:too_dry` or `:too_wet`. |
+| `advance(edit rng)` | Runs one season. |
+| `clear(area)` | Removes the plants whose stems are in a circle or a rectangle, including its edge. |
+| `plants` | The living plants, each with its `id`, `species`, `position`, `height`, `crown_radius`, `age` and `light`. |
+| `count(species)` | The number of living plants of a species. |
+
+`scatter`, `advance` and `clear` return a Report. It lists the `seedlings` and the `deaths`, and has `seedling_count(species)` and `death_count(species)`. Each death has the plant and its cause, which is `:old_age`, `:shade` or `:cleared`. The landscape keeps no history, so keep the reports if you want one.
+
+## A season
+1. **Seed.** Each plant that has half its species' full height drops seeds, in proportion to its light. Most land near it, and none beyond `seed_range`. Those on soil from `driest` to `wettest` take root.
+2. **Growth.** Each plant gains height in proportion to its light, and its crown widens in step.
+3. **Shade.** Where two crowns overlap, the shorter plant is shaded. If they're equally tall, each is shaded on half of the overlap. A crown stops three quarters of the light.
+4. **Thinning.** A plant dies if it has reached its lifespan, or lost more of its light than its `shade_tolerance`.
+
+So a tolerance below 75 needs a gap to grow in, 75 can wait under one layer of crowns, and 94 can wait under two. A species that dies out stays out, unless you scatter more.
+
+## Limits
+A map can be 500 km on a side, and a height or a crown's radius can be 1 km. A number outside its type's range panics, as does a species that isn't in the list, so check outside data first, as with `Percent.of(n)`. Stems have no width, so a seedling can stand right beside a trunk.
+
+In bench/main.stet, a season takes about 0.25 s for 110,000 plants, and 3 s and 750 MB for 1.2 million.
+
+## What's proved
+- After any call, each species' count is its previous count, plus its seedlings, minus its deaths.
+- Every plant is either still in its place or listed among the deaths. A plant that dies of old age has reached its lifespan, and one that dies of shade lost more light than it tolerates. No plant that is that old or that shaded survives a season.
+- No plant stands off the map, on a forbidden cell, or on soil outside its range of wetness, and `plant` refuses nothing else. Finding the cell that's under a point is only tested.
+- A crown is shaded by exactly those that overlap it and are at least as tall. The shorter of two bears all of their overlap, and equals bear half each. A crown that isn't shaded has full light, and more shade never gives more light. The size of an overlap, and how much light it costs, are only tested.
+- The fast search for neighbors gives each crown the light that comparing every pair would. That a season does this after growth, with the seedlings included, is only tested.
+- Clearing removes the plants that `Area.has` says are in the area, records them as cleared, and leaves the others as they were. The shapes themselves are only tested.
+
+The rest is tested, mostly by running random landscapes against a plain model in tests/model.tests. That covers growth, that seeds come from a grown parent within range, that ids are never reused, and that the same random numbers give the same landscape. Overflow and indexes are checked at run time.

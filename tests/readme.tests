@@ -1,0 +1,35 @@
+import random
+import thicket { Area, Ground, Landscape, Percent, Point, Species }
+
+const birch = Species {
+  name: "birch",
+  growth: 1_000,
+  full_height: 18_000,
+  full_crown_radius: 3_500,
+  seeds_per_season: 0.8,
+  seed_range: 40_000,
+  lifespan: 60,
+  shade_tolerance: 30,
+  driest: 20,
+  wettest: 75,
+}
+
+test "the README's wood has mixed ages, and its clearing grows back young" {
+  ground = Ground(2, 50_000, [:soil(60), :forbidden, :soil(30), :soil(95)])
+  var land = Landscape(ground, [birch]), rng = random.new(1)
+  land.scatter(species: 0, seed_count: 20, edit rng)
+  for _ in 0..100 { land.advance(edit rng) }
+  expect Set.of(land.plants.map(plant => plant.age / 10)).size == 6
+
+  clearing = Area.circle(Point { x: 25_000, y: 25_000 }, 20_000)
+  expect land.clear(clearing).deaths.size == 62 and land.count(0) == 194
+  for _ in 0..20 { land.advance(edit rng) }
+
+  regrowth = land.plants.filter(plant => clearing.has(plant.position))
+  expect regrowth.size > 40 and regrowth.all(plant => plant.age < 20)
+  expect land.plants.all(plant => plant.position.x < 50_000)
+}
+
+test "a user can check a number's range" {
+  expect Percent.of(100) == 100 and Percent.of(101) is none
+}
