@@ -34,6 +34,22 @@ pub BadGround is Shown {
 
 // Makes a map from its cells, given row by row.
 pub fn Ground.new(columns: Int, cell_size: Int, take cells: List<Cell>) -> Ground fails BadGround {
+  spec is_empty = columns < 1 or cell_size < 1 or (old cells).is_empty()
+
+  claim if is_empty {
+    fails :empty
+  } else if (old cells).size % columns != 0 {
+    fails :incomplete_row
+  } else if max(columns, (old cells).size / columns) * cell_size > max_length {
+    fails :too_large
+  } else {
+    succeeds
+  }
+
+  claim if succeeds {
+    result.columns == columns and result.cell_size == cell_size and result.cells == old cells
+  }
+
   if columns < 1 or cell_size < 1 or cells.is_empty() { fail :empty }
   if cells.size % columns != 0 { fail :incomplete_row }
   rows = cells.size / columns
@@ -49,8 +65,31 @@ pub fn Ground.depth(self) -> Length { @rows * @cell_size }
 
 // Returns the cell under a point, or none if the point is off the map.
 pub fn Ground.cell_at(self, point: Point) -> Cell? {
-  claim (result is not none) == (0 <= point.x < @width() and 0 <= point.y < @depth())
+  claim (result is not none)
+    == (0 <= point.x < @columns * @cell_size and 0 <= point.y < @rows * @cell_size)
+
+  claim every row in 0..@rows {
+    every column in 0..@columns {
+      if @is_in_cell(point, column, row) { result == @cells[row * @columns + column] }
+    }
+  } by {
+    in_one_cell(point.x, @cell_size)
+    in_one_cell(point.y, @cell_size)
+  }
 
   if not (0 <= point.x < @width() and 0 <= point.y < @depth()) { return none }
   @cells[point.y / @cell_size * @columns + point.x / @cell_size]
+}
+
+// A cell includes its lower edges, and not its upper ones.
+spec fn Ground.is_in_cell(self, point: Point, column: Int, row: Int) -> Bool {
+  column * @cell_size <= point.x < (column + 1) * @cell_size
+    and row * @cell_size <= point.y < (row + 1) * @cell_size
+}
+
+proof fn in_one_cell(coordinate: Int, cell_size: Int) {
+  require cell_size >= 1
+  claim every at: Size {
+    if at * cell_size <= coordinate < (at + 1) * cell_size { coordinate / cell_size == at }
+  }
 }

@@ -18,6 +18,9 @@ pub type Landscape {
   // Nothing stands on forbidden or unsuitable ground.
   claim every plant in @plants { is_well_rooted(plant, @species, @ground) }
 
+  // The map and the species stay as the user gave them, since every rule is judged by those.
+  claim every method { @ground == old @ground and identical(@species, old @species) }
+
 spec fn is_well_rooted(plant: Plant, species: [Species], ground: Ground) -> Bool {
   plant.species < species.size and species[plant.species].can_root(ground, plant.position)
 }
@@ -25,6 +28,7 @@ spec fn is_well_rooted(plant: Plant, species: [Species], ground: Ground) -> Bool
 // Makes a bare landscape. From here on, a species is named by its position in this list.
 pub fn Landscape.new(take ground: Ground, take species: List<Species>) -> Landscape {
   claim result.plants.is_empty()
+  claim result.ground == old ground and identical(result.species, old species)
 
   Landscape { ground, species, plants: [], next_id: 0 }
 }
@@ -48,6 +52,7 @@ pub fn Landscape.plant(
 ) -> ignorable Plant fails Unsuitable {
   require species < @species.size
   claim succeeds == @species[species].can_root(@ground, position)
+  claim if fails Unsuitable(reason) { @species[species].objection(@ground, position) == reason }
   claim @plants == if succeeds { old @plants + [result] } else { old @plants }
   claim if succeeds { result.species == species and result.position == position }
 

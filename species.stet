@@ -51,7 +51,13 @@ pub spec fn Species.can_root(self, ground: Ground, point: Point) -> Bool {
 
 // Returns the reason that this species can't take root at a point, or none if it can.
 pub fn Species.objection(self, ground: Ground, point: Point) -> Unsuitable? {
+  spec under = ground.cell_at(point)
+
   claim (result is none) == @can_root(ground, point)
+  claim (result is some(:off_map)) == (under is none)
+  claim (result is some(:forbidden)) == (under is some(:forbidden))
+  claim (result is some(:too_dry)) == (under is some(:soil(wetness)) and wetness < @driest)
+  claim (result is some(:too_wet)) == (under is some(:soil(wetness)) and wetness > @wettest)
 
   cell = ground.cell_at(point) else return :off_map
   match cell {
