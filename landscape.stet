@@ -21,6 +21,29 @@ pub type Landscape {
   // The map and the species stay as the user gave them, since every rule is judged by those.
   claim every method { @ground == old @ground and identical(@species, old @species) }
 
+  // No two living plants share an id, and an id that has been given out is never free again.
+  claim is_in_id_order(@plants)
+  claim every plant in @plants { @has_given(plant.id) }
+  claim every method {
+    every id: Int {
+      if (old self).has_given(id) { @has_given(id) }
+    }
+  }
+
+spec fn Landscape.has_given(self, id: Int) -> Bool { id < @next_id }
+
+// Whether each of these seedlings has an id that no plant had before, and that none can have again.
+spec fn Landscape.gave_new_ids(self, before: Landscape, seedlings: [Plant]) -> Bool {
+  is_in_id_order(seedlings)
+    and every plant in seedlings { not before.has_given(plant.id) and @has_given(plant.id) }
+}
+
+spec fn is_in_id_order(plants: [Plant]) -> Bool {
+  every later in 0..plants.size {
+    every earlier in 0..later { plants[earlier].id < plants[later].id }
+  }
+}
+
 spec fn is_well_rooted(plant: Plant, species: [Species], ground: Ground) -> Bool {
   plant.species < species.size and species[plant.species].can_root(ground, plant.position)
 }
@@ -55,6 +78,7 @@ pub fn Landscape.plant(
   claim if fails Unsuitable(reason) { @species[species].objection(@ground, position) == reason }
   claim @plants == if succeeds { old @plants + [result] } else { old @plants }
   claim if succeeds { result.species == species and result.position == position }
+  claim if succeeds { @gave_new_ids(old self, [result]) }
 
   if @species[species].objection(@ground, position) is some(reason) { fail reason }
   seedling = sprout(@next_id, species, @species[species], position, edit rng)
@@ -73,6 +97,7 @@ pub fn Landscape.scatter(
   require species < @species.size
   claim result.accounts_for(old @plants, @plants) and result.deaths.is_empty()
   claim every kind: Size { @is_balanced(old self, result, kind) }
+  claim @gave_new_ids(old self, result.seedlings)
 
   var seeds = List<Seed>()
   for _ in 0..seed_count {
@@ -93,6 +118,7 @@ pub fn Landscape.advance(edit self, edit rng: random.Rng) -> ignorable Report {
     counts_balance(result, old @plants, @plants, kind)
   }
 
+  claim @gave_new_ids(old self, result.seedlings)
   claim every plant in result.seedlings { is_well_rooted(plant, @species, @ground) }
   claim every death in result.deaths { died_naturally(death, @species) }
   claim every plant in @plants { can_live(plant, @species) }
@@ -128,6 +154,7 @@ pub fn Landscape.clear(edit self, area: Area) -> ignorable Report {
 // Returns a seedling for each seed that's on suitable ground. The caller adds them to the plants.
 fn Landscape.germinate(edit self, seeds: [Seed], edit rng: random.Rng) -> List<Plant> {
   claim identical(self, Landscape { ..old self, next_id: @next_id })
+  claim @gave_new_ids(old self, result)
   claim every plant in result { is_well_rooted(plant, @species, @ground) }
 
   var seedlings = List<Plant>()
@@ -173,6 +200,7 @@ fn share_light(edit plants: [Plant]) {
 // Separates the survivors from the dead.
 fn thin(plants: [Plant], species: [Species]) -> (List<Plant>, List<Death>) {
   claim is_permutation(roll(result.0) + roll_of_dead(result.1), roll(plants))
+  claim if is_in_id_order(plants) { is_in_id_order(result.0) }
   claim every plant in result.0 { can_live(plant, species) and plants.has(plant) }
   claim every death in result.1 { died_naturally(death, species) }
 

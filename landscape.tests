@@ -1,5 +1,7 @@
 import ./samples { meadow, strips, tree }
 
+const middle = Point { x: 50_000, y: 50_000 }
+
 test "a seedling can be planted at either end of its range of wetness" {
   var land = Landscape(strips(), [tree(), tree()]), rng = random.new(1)
   first = land.plant(1, Point { x: 10_000, y: 0 }, edit rng)
@@ -17,7 +19,26 @@ test "planting on bad ground says why, and plants nothing" {
   expect land.plants.is_empty()
 }
 
-const middle = Point { x: 50_000, y: 50_000 }
+test "ids aren't given again after their plants have died" {
+  var land = Landscape(meadow(), [tree()]), rng = random.new(1), last_id = -1
+  for _ in 0..3 {
+    for seedling in land.scatter(0, 100, edit rng).seedlings + [land.plant(0, middle, edit rng)] {
+      expect seedling.id > last_id
+      last_id = seedling.id
+    }
+
+    land.clear(:circle(middle, 100_000))
+    expect land.plants.is_empty()
+  }
+}
+
+test "ids go on rising in a landscape that has given out very many" {
+  next_id = each(999_999, (1 << 31) - 1, (1 << 53) - 1)
+  var land = Landscape { ..Landscape(meadow(), [tree()]), next_id }, rng = random.new(1)
+  land.scatter(0, 2, edit rng)
+  land.plant(0, middle, edit rng)
+  expect land.plants.map(plant => plant.id - next_id) == [0, 1, 2]
+}
 
 test "a lone plant grows to its full size, and dies at the end of its lifespan" {
   var land = Landscape(meadow(), [tree()]), rng = random.new(each(0..10))
