@@ -2,7 +2,7 @@
 //
 // The crowns go into a tree of nested boxes. A grid would need one size of cell to suit both
 // seedlings and giants, and both a dense clump and the empty land around it.
-import ./crown { Crown, overlaps }
+import ./crown { Crown, light_through, overlaps }
 import ./ground { Percent }
 
 // A search reads this many crowns about as fast as it could divide them further.
@@ -51,7 +51,7 @@ fn sweep_order(crowns: [Crown]) -> List<Int> {
 pub spec fn light_among(crowns: [Crown], at: Int) -> Int {
   require 0 <= at < crowns.size
 
-  crowns[at].light(min(total_cover(crowns[at], crowns.without(at)), crowns[at].dark_cover()))
+  light_through(total_cover(crowns[at], crowns.without(at)), crowns[at].radius)
 }
 
 pub spec fn total_cover(crown: Crown, neighbors: [Crown]) -> Int {

@@ -17,10 +17,18 @@ pub spec fn overlaps(a: Crown, b: Crown) -> Bool {
     < (a.radius + b.radius).power(2)
 }
 
+spec fn is_within(inner: Crown, outer: Crown) -> Bool {
+  inner.radius <= outer.radius
+    and (inner.center.x - outer.center.x).power(2) + (inner.center.y - outer.center.y).power(2)
+      <= (outer.radius - inner.radius).power(2)
+}
+
 // The area that two crowns have in common, rounded up.
 pub fn overlap(a: Crown, b: Crown) -> Int {
   claim (result > 0) == overlaps(a, b)
   claim 0 <= result <= min(a.area(), b.area())
+  claim if is_within(a, b) { result == a.radius.power(2) }
+  claim if is_within(b, a) { result == b.radius.power(2) }
 
   small = min(a.radius, b.radius)
   large = max(a.radius, b.radius)
@@ -79,10 +87,21 @@ const dark_layers = 4
 // The cover beyond which more makes no difference.
 pub fn Crown.dark_cover(self) -> Int { dark_layers * @full_cover() }
 
+// The percentage of the light that gets through some cover, rounded down. Each whole layer lets a
+// quarter through, and what's left over takes three quarters of the rest from the part that it
+// covers. This states the rule for claims, so it shares nothing with `Crown.light`.
+pub spec fn light_through(cover: Int, radius: Extent) -> Int {
+  layer = 2 * radius * radius
+  layers = cover / layer
+  if cover < 0 or layers >= 4 { return 0 }
+  100 * (4 * layer - 3 * (cover % layer)) / (4 * layer * 4.power(layers))
+}
+
 // The light that this crown gets, rounded down, given the total cover from its neighbors. The cover
 // is taken to be spread evenly, so that it fills one layer before it starts on the next.
 pub fn Crown.light(self, cover: Int) -> Percent {
   require cover >= 0
+  claim result == light_through(cover, @radius)
   claim (result == 100) == (cover == 0)
   claim if cover >= @dark_cover() { result == 0 }
 

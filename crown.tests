@@ -58,3 +58,36 @@ test "an overlap is within a percent of a count of the points in both crowns" {
 
   expect (F64(overlap(a, b)) - F64(points) / pi).abs() < 0.01 * F64(min(a.area(), b.area()))
 }
+
+// Adds up thin strips across the smaller crown, in units of that crown's area. The crowns are on
+// the x axis, and this shares no formula with `overlap`.
+fn share_by_strips(small: F64, large: F64, distance: F64) -> F64 {
+  strips = 4_000
+  var area = 0.0
+  for strip in 0..strips {
+    y = small * (2.0 * (F64(strip) + 0.5) / F64(strips) - 1.0)
+    (in_small, in_large) = ((small * small - y * y).sqrt(), (large * large - y * y).sqrt())
+    length = min(distance + in_small, in_large) - max(distance - in_small, -in_large)
+    area += max(length, 0.0) * 2.0 * small / F64(strips)
+  }
+
+  area / (pi * small * small)
+}
+
+test "an overlap has the right size for crowns from a millimeter to a kilometer" {
+  radii = [1, 7, 150, 4_000, 33_000, 250_000, 1_000_000]
+  for at, small in radii {
+    for large in radii[at..] {
+      // From just inside the larger crown to just outside it.
+      for tenths in -11..=11 {
+        distance = max(large + small * tenths / 10, 0)
+        (a, b) = (crown_at(0, large, 1), crown_at(distance, small, 1))
+        area = F64(small * small)
+        exact = share_by_strips(F64(small), F64(large), F64(distance)) * area
+
+        // It's rounded up to a whole unit, and the strips are good to a part in 100,000.
+        expect -1e-5 * area <= F64(overlap(a, b)) - exact <= 1.0 + 1e-5 * area
+      }
+    }
+  }
+}
