@@ -42,6 +42,14 @@ pub fn overlap(a: Crown, b: Crown) -> Int {
   lens.ceil().to_int_clamped(1, small * small)
 }
 
+// An overlap depends on nothing but the radii and the distance, so tests only have to vary those.
+pub proof fn only_size_and_distance_matter(a: Crown, b: Crown, c: Crown, d: Crown) {
+  require a.radius == c.radius, b.radius == d.radius
+  require a.center.squared_distance(b.center) == c.center.squared_distance(d.center)
+
+  claim overlap(a, b) == overlap(c, d)
+}
+
 // The area of a circle that's beyond the line through the two points where another crosses it.
 fn segment(radius: Extent, other_radius: Extent, squared_distance: Int) -> F64 {
   to_line = F64(squared_distance + radius * radius - other_radius * other_radius)

@@ -12,6 +12,8 @@ pub type Coordinate = Int where -max_length <= it <= 2 * max_length
 pub data Point { x: Coordinate, y: Coordinate }
 
 pub fn Point.squared_distance(self, other: Point) -> Int {
+  claim result == (@x - other.x).power(2) + (@y - other.y).power(2)
+
   (@x - other.x) * (@x - other.x) + (@y - other.y) * (@y - other.y)
 }
 

@@ -1,10 +1,15 @@
 // The plants that stand on a map, and every change that can be made to them.
 import random
-import ./canopy { light_among, light_on_each }
 import ./geometry { Area, Point }
 import ./ground { Ground }
-import ./plant { Plant, sprout }
-import ./report { Death, Report, counts_balance, roll, roll_ignores_order, roll_of_dead }
+import ./light {
+  fair_light_ignores_order, fair_light_spares_the_taller, has_fair_light, only_the_overtopped_lose,
+  share_light,
+}
+import ./plant { Plant, is_in_id_order, sprout }
+import ./report {
+  Death, Report, counts_balance, dead_plants, roll, roll_ignores_order, roll_of_dead,
+}
 import ./seed { Seed, seeds_of }
 import ./species { Species, Unsuitable }
 
@@ -36,12 +41,6 @@ spec fn Landscape.has_given(self, id: Int) -> Bool { id < @next_id }
 spec fn Landscape.gave_new_ids(self, before: Landscape, seedlings: [Plant]) -> Bool {
   is_in_id_order(seedlings)
     and every plant in seedlings { not before.has_given(plant.id) and @has_given(plant.id) }
-}
-
-spec fn is_in_id_order(plants: [Plant]) -> Bool {
-  every later in 0..plants.size {
-    every earlier in 0..later { plants[earlier].id < plants[later].id }
-  }
 }
 
 spec fn is_well_rooted(plant: Plant, species: [Species], ground: Ground) -> Bool {
@@ -123,13 +122,20 @@ pub fn Landscape.advance(edit self, edit rng: random.Rng) -> ignorable Report {
   claim every death in result.deaths { died_naturally(death, @species) }
   claim every plant in @plants { can_live(plant, @species) }
 
+  // The light is shared among all that stood in this season, including those that it killed.
+  claim has_fair_light(@plants + dead_plants(result.deaths))
+  claim only_the_overtopped_lose(@plants + dead_plants(result.deaths))
+
   seeds = seeds_of(@plants, @species, edit rng)
   seedlings = @germinate(seeds, edit rng)
   var standing = @plants.map(plant => plant.grown(@species[plant.species]))
   standing.extend(seedlings)
   prove roll(standing) == roll(@plants) + roll(seedlings)
   share_light(edit standing)
+  prove roll(standing) == roll(@plants) + roll(seedlings)
   (survivors, deaths) = thin(standing, @species)
+  proof fair_light_ignores_order(survivors + dead_plants(deaths), standing)
+  proof fair_light_spares_the_taller(survivors + dead_plants(deaths))
   @plants = survivors
   Report { seedlings, deaths }
 }
@@ -183,23 +189,10 @@ spec fn died_naturally(death: Death, species: [Species]) -> Bool {
   }
 }
 
-// Gives each plant the light that it gets among the others.
-fn share_light(edit plants: [Plant]) {
-  spec crowns = (old plants).map(plant => plant.crown())
-
-  claim roll(plants) == roll(old plants)
-  claim every at, plant in old plants {
-    plants[at] == Plant { ..plant, light: plants[at].light }
-      and plants[at].light == light_among(crowns, at)
-  }
-
-  lights = light_on_each(plants.map(plant => plant.crown()))
-  for at, edit plant in plants { plant.light = lights[at] }
-}
-
 // Separates the survivors from the dead.
 fn thin(plants: [Plant], species: [Species]) -> (List<Plant>, List<Death>) {
   claim is_permutation(roll(result.0) + roll_of_dead(result.1), roll(plants))
+  claim is_permutation(result.0 + dead_plants(result.1), plants)
   claim if is_in_id_order(plants) { is_in_id_order(result.0) }
   claim every plant in result.0 { can_live(plant, species) and plants.has(plant) }
   claim every death in result.1 { died_naturally(death, species) }

@@ -80,6 +80,17 @@ test "a seedling that just tolerates the shade lives, and grows at a quarter of 
   expect land.plants[1].height - before.height == (10 * before.vigor).ceil_div(4)
 }
 
+test "the taller of two keeps all of its light, at any size" {
+  full_height = each(100, 45_000, 700_000)
+  short = Species { ..tree(), growth: full_height, full_height, shade_tolerance: 100 }
+  tall = Species { ..short, growth: full_height * 14 / 10, full_height: full_height * 14 / 10 }
+  var land = Landscape(meadow(), [short, Species { ..tall, full_crown_radius: 6_000 }])
+  var rng = random.new(each(0..5))
+  for species in [0, 1] { land.plant(species, middle, edit rng) }
+  land.advance(edit rng)
+  expect land.plants.map(plant => plant.light) == [25, 100]
+}
+
 test "scattered seeds take root only where the ground suits them" {
   var land = Landscape(strips(), [tree(), tree()]), rng = random.new(1)
   report = land.scatter(1, 1_000, edit rng)

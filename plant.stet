@@ -29,6 +29,12 @@ pub data Plant {
   lifespan: Seasons,
 }
 
+pub spec fn is_in_id_order(plants: [Plant]) -> Bool {
+  every later in 0..plants.size {
+    every earlier in 0..later { plants[earlier].id < plants[later].id }
+  }
+}
+
 pub type Cause = old_age | shade | cleared
 
 // Makes a seedling, which has one season's growth. Its lifespan is drawn from the last third of its

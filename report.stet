@@ -5,6 +5,8 @@ import ./plant { Cause, Plant }
 // The plant is as it was when it died.
 pub data Death { plant: Plant, cause: Cause }
 
+pub spec fn dead_plants(deaths: [Death]) -> [Plant] { deaths.map(death => death.plant) }
+
 // Seedlings are as they were when they took root. One that was shaded out in its first season is in
 // both lists.
 pub data Report { seedlings: List<Plant> = [], deaths: List<Death> = [] }
