@@ -23,6 +23,9 @@ pub type Landscape {
   // Nothing stands on forbidden or unsuitable ground.
   claim every plant in @plants { is_well_rooted(plant, @species, @ground) }
 
+  // Nothing is larger or older than its species allows.
+  claim every plant in @plants { is_in_its_span(plant, @species) }
+
   // The map and the species stay as the user gave them, since every rule is judged by those.
   claim every method { @ground == old @ground and identical(@species, old @species) }
 
@@ -45,6 +48,16 @@ spec fn Landscape.gave_new_ids(self, before: Landscape, seedlings: [Plant]) -> B
 
 spec fn is_well_rooted(plant: Plant, species: [Species], ground: Ground) -> Bool {
   plant.species < species.size and species[plant.species].can_root(ground, plant.position)
+}
+
+spec fn is_in_its_span(plant: Plant, species: [Species]) -> Bool {
+  plant.species < species.size
+    and plant.is_true_to(species[plant.species])
+    and plant.age < plant.lifespan
+}
+
+spec fn is_seedling(plant: Plant, species: [Species]) -> Bool {
+  plant.species < species.size and plant.is_seedling_of(species[plant.species])
 }
 
 // Makes a bare landscape. From here on, a species is named by its position in this list.
@@ -77,7 +90,9 @@ pub fn Landscape.plant(
   claim if fails Unsuitable(reason) { @species[species].objection(@ground, position) == reason }
   claim @plants == if succeeds { old @plants + [result] } else { old @plants }
   claim if succeeds { result.species == species and result.position == position }
-  claim if succeeds { @gave_new_ids(old self, [result]) }
+  claim if succeeds {
+    @gave_new_ids(old self, [result]) and is_seedling(result, @species)
+  }
 
   if @species[species].objection(@ground, position) is some(reason) { fail reason }
   seedling = sprout(@next_id, species, @species[species], position, edit rng)
@@ -97,6 +112,7 @@ pub fn Landscape.scatter(
   claim result.accounts_for(old @plants, @plants) and result.deaths.is_empty()
   claim every kind: Size { @is_balanced(old self, result, kind) }
   claim @gave_new_ids(old self, result.seedlings)
+  claim every plant in result.seedlings { is_seedling(plant, @species) }
 
   var seeds = List<Seed>()
   for _ in 0..seed_count {
@@ -119,6 +135,11 @@ pub fn Landscape.advance(edit self, edit rng: random.Rng) -> ignorable Report {
 
   claim @gave_new_ids(old self, result.seedlings)
   claim every plant in result.seedlings { is_well_rooted(plant, @species, @ground) }
+  claim every plant in result.seedlings { is_seedling(plant, @species) }
+  claim every plant in @plants + dead_plants(result.deaths) {
+    is_grown_from(plant, old @plants, @species) or is_one_of(plant, result.seedlings)
+  }
+
   claim every death in result.deaths { died_naturally(death, @species) }
   claim every plant in @plants { can_live(plant, @species) }
 
@@ -162,6 +183,7 @@ fn Landscape.germinate(edit self, seeds: [Seed], edit rng: random.Rng) -> List<P
   claim identical(self, Landscape { ..old self, next_id: @next_id })
   claim @gave_new_ids(old self, result)
   claim every plant in result { is_well_rooted(plant, @species, @ground) }
+  claim every plant in result { is_seedling(plant, @species) }
 
   var seedlings = List<Plant>()
   for seed in seeds {
@@ -174,6 +196,16 @@ fn Landscape.germinate(edit self, seeds: [Seed], edit rng: random.Rng) -> List<P
   seedlings
 }
 
+spec fn is_grown_from(plant: Plant, before: [Plant], species: [Species]) -> Bool {
+  plant.species < species.size
+    and any earlier in before { plant.is_a_season_after(earlier, species[plant.species]) }
+}
+
+// A seedling doesn't grow in the season that it takes root, but it may be shaded.
+spec fn is_one_of(plant: Plant, seedlings: [Plant]) -> Bool {
+  any seedling in seedlings { plant == Plant { ..seedling, light: plant.light } }
+}
+
 spec fn can_live(plant: Plant, species: [Species]) -> Bool {
   plant.species < species.size
     and plant.age < plant.lifespan
@@ -184,7 +216,8 @@ spec fn died_naturally(death: Death, species: [Species]) -> Bool {
   plant = death.plant
   plant.species < species.size and match death.cause {
     :old_age => plant.age >= plant.lifespan
-    :shade => plant.light + species[plant.species].shade_tolerance < 100
+    :shade =>
+      plant.age < plant.lifespan and plant.light + species[plant.species].shade_tolerance < 100
     :cleared => false
   }
 }

@@ -37,6 +37,45 @@ pub spec fn is_in_id_order(plants: [Plant]) -> Bool {
 
 pub type Cause = old_age | shade | cleared
 
+// The next four functions state the rules of a plant's life for claims. They share no arithmetic
+// with the code below them, which they check.
+
+// Whether a plant's lifespan and size are ones that its species allows.
+pub spec fn Plant.is_true_to(self, habits: Species) -> Bool {
+  0 <= @age <= @lifespan <= habits.lifespan
+    and 3 * @lifespan >= 2 * habits.lifespan
+    and @height <= rounded_up(habits.full_height * @vigor, 100)
+    and @crown_radius == rounded_up(habits.full_crown_radius * @height, habits.full_height)
+}
+
+pub spec fn Plant.is_seedling_of(self, habits: Species) -> Bool {
+  @is_true_to(habits)
+    and @age == 0
+    and @light == 100
+    and @height == rounded_up(min(habits.growth, habits.full_height) * @vigor, 100)
+}
+
+// Whether this is the same plant as `earlier`, with one more season's age and growth. Its light may
+// be anything.
+pub spec fn Plant.is_a_season_after(self, earlier: Plant, habits: Species) -> Bool {
+  gain = rounded_up(rounded_up(habits.growth * @vigor, 100) * earlier.light, 100)
+  (@id, @species, @position) == (earlier.id, earlier.species, earlier.position)
+    and (@vigor, @lifespan) == (earlier.vigor, earlier.lifespan)
+    and @age == earlier.age + 1
+    and @height == min(earlier.height + gain, rounded_up(habits.full_height * @vigor, 100))
+    and @is_true_to(habits)
+}
+
+spec fn rounded_up(amount: Int, divisor: Extent) -> Int { (amount + divisor - 1) / divisor }
+
+// A plant never shrinks, and is never larger than its species.
+pub proof fn growth_is_bounded(earlier: Plant, later: Plant, habits: Species) {
+  require earlier.is_true_to(habits), later.is_a_season_after(earlier, habits)
+
+  claim earlier.height <= later.height <= habits.full_height
+  claim earlier.crown_radius <= later.crown_radius <= habits.full_crown_radius
+}
+
 // Makes a seedling, which has one season's growth. Its lifespan is drawn from the last third of its
 // species', so that plants of one age don't all fall at once.
 pub fn sprout(
@@ -47,7 +86,7 @@ pub fn sprout(
   edit rng: random.Rng,
 ) -> Plant {
   claim result.id == id and result.species == species and result.position == position
-  claim result.age == 0 and result.lifespan <= habits.lifespan
+  claim result.is_seedling_of(habits)
 
   vigor = rng.between(least_vigor, 100)
   lifespan = habits.lifespan - rng.below(habits.lifespan / 3 + 1)
@@ -62,6 +101,8 @@ internal fn Plant.crown(self) -> Crown {
 
 // Returns the plant a season older. It grows in proportion to its light.
 internal fn Plant.grown(self, habits: Species) -> Plant {
+  claim if @is_true_to(habits) and @age < @lifespan { result.is_a_season_after(self, habits) }
+
   gain = percent_of(percent_of(habits.growth, @vigor), @light)
   height = min(@height + gain, percent_of(habits.full_height, @vigor))
   Plant { ..self, height, crown_radius: crown_radius_at(habits, height), age: @age + 1 }
