@@ -10,7 +10,7 @@ import ./plant { Plant, is_in_id_order, sprout }
 import ./report {
   Death, Report, counts_balance, dead_plants, roll, roll_ignores_order, roll_of_dead,
 }
-import ./seed { Seed, seeds_of }
+import ./seed { Seed, seed_of, seeds_of }
 import ./species { Species, Unsuitable }
 
 pub type Landscape {
@@ -143,6 +143,13 @@ pub fn Landscape.advance(edit self, edit rng: random.Rng) -> ignorable Report {
   claim every death in result.deaths { died_naturally(death, @species) }
   claim every plant in @plants { can_live(plant, @species) }
 
+  // Every plant gets to seed, every seed on suitable ground takes root, and nothing else does.
+  claim last seeds_of(parents, habits, _) returned dropped
+    and parents == old @plants
+    and identical(habits, @species)
+    and are_sprouts_of(result.seedlings, dropped, @species, @ground)
+  claim every plant in result.seedlings { seed_of(plant).has_parent_in(old @plants, @species) }
+
   // The light is shared among all that stood in this season, including those that it killed.
   claim has_fair_light(@plants + dead_plants(result.deaths))
   claim only_the_overtopped_lose(@plants + dead_plants(result.deaths))
@@ -182,6 +189,7 @@ pub fn Landscape.clear(edit self, area: Area) -> ignorable Report {
 fn Landscape.germinate(edit self, seeds: [Seed], edit rng: random.Rng) -> List<Plant> {
   claim identical(self, Landscape { ..old self, next_id: @next_id })
   claim @gave_new_ids(old self, result)
+  claim are_sprouts_of(result, seeds, @species, @ground)
   claim every plant in result { is_well_rooted(plant, @species, @ground) }
   claim every plant in result { is_seedling(plant, @species) }
 
@@ -194,6 +202,18 @@ fn Landscape.germinate(edit self, seeds: [Seed], edit rng: random.Rng) -> List<P
   }
 
   seedlings
+}
+
+// Whether there's one seedling for each seed that's on suitable ground, and no others.
+spec fn are_sprouts_of(
+  seedlings: [Plant],
+  seeds: [Seed],
+  species: [Species],
+  ground: Ground,
+) -> Bool {
+  seedlings.map(seed_of) == seeds.filter(seed => {
+    seed.species < species.size and species[seed.species].can_root(ground, seed.position)
+  })
 }
 
 spec fn is_grown_from(plant: Plant, before: [Plant], species: [Species]) -> Bool {

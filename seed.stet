@@ -6,8 +6,23 @@ import ./species { Species }
 
 pub data Seed { species: Size, position: Point }
 
+// Whether one of these plants is of the seed's species, tall enough to seed and near enough.
+pub spec fn Seed.has_parent_in(self, plants: [Plant], species: [Species]) -> Bool {
+  @species < species.size and any parent in plants {
+    parent.species == @species
+      and 2 * parent.height >= species[@species].full_height
+      and parent.position.squared_distance(@position) <= species[@species].seed_range.power(2)
+  }
+}
+
+pub spec fn seed_of(plant: Plant) -> Seed {
+  Seed { species: plant.species, position: plant.position }
+}
+
 // Returns the seeds that these plants drop in one season, wherever they land.
 pub fn seeds_of(plants: [Plant], species: [Species], edit rng: random.Rng) -> List<Seed> {
+  claim every seed in result { seed.has_parent_in(plants, species) }
+
   var seeds = List<Seed>()
   for parent in plants {
     habits = species[parent.species]
@@ -23,6 +38,8 @@ pub fn seeds_of(plants: [Plant], species: [Species], edit rng: random.Rng) -> Li
 // A plant seeds once it's half its species' full height, in proportion to its light. A fraction of
 // a seed is the chance of one more.
 fn seed_count(parent: Plant, habits: Species, edit rng: random.Rng) -> Int {
+  claim if 2 * parent.height < habits.full_height { result == 0 }
+
   if 2 * parent.height < habits.full_height { return 0 }
   expected = habits.seeds_per_season * F64(parent.light) / 100.0
   (expected + rng.float()).to_int() else panic("a SeedRate fits in an Int")
