@@ -25,6 +25,11 @@ test "a shaded plant drops fewer seeds, and fractions of a seed add up" {
     < 1_100
 }
 
+test "no seed is left out, however many there are to a parent, and however many parents" {
+  (rate, parents) = each((70_000, 1), (1, 70_000))
+  expect seeds_from(height: 5_000, light: 100, seeds_per_season: F64(rate), parents).size == 70_000
+}
+
 test "a species can drop less than one seed a season" {
   seeds = seeds_from(height: 5_000, light: 100, seeds_per_season: 0.1, parents: 10_000)
   expect 900 < seeds.size < 1_100
