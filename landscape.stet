@@ -10,7 +10,7 @@ import ./plant { Plant, is_in_id_order, sprout }
 import ./report {
   Death, Report, counts_balance, dead_plants, roll, roll_ignores_order, roll_of_dead,
 }
-import ./seed { Seed, seed_of, seeds_of }
+import ./seed { Seed, seed_of, seeds_all_over, seeds_of }
 import ./species { Species, Unsuitable }
 
 pub type Landscape {
@@ -114,12 +114,12 @@ pub fn Landscape.scatter(
   claim @gave_new_ids(old self, result.seedlings)
   claim every plant in result.seedlings { is_seedling(plant, @species) }
 
-  var seeds = List<Seed>()
-  for _ in 0..seed_count {
-    position = Point { x: rng.below(@ground.width()), y: rng.below(@ground.depth()) }
-    seeds.push(Seed { species, position })
-  }
+  // The plants that were there are left alone, and every seed on suitable ground takes root.
+  claim @plants == old @plants + result.seedlings
+  claim last seeds_all_over(@ground, species, seed_count, _) returned dropped
+    and are_sprouts_of(result.seedlings, dropped, @species, @ground)
 
+  seeds = seeds_all_over(@ground, species, seed_count, edit rng)
   seedlings = @germinate(seeds, edit rng)
   @plants.extend(seedlings)
   Report { seedlings }

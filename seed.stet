@@ -1,6 +1,7 @@
 // How many seeds a plant drops, and where they land.
 import random
 import ./geometry { Length, Point }
+import ./ground { Ground }
 import ./plant { Plant }
 import ./species { Species }
 
@@ -30,6 +31,27 @@ pub fn seeds_of(plants: [Plant], species: [Species], edit rng: random.Rng) -> Li
       position = landing_point(parent.position, habits.seed_range, edit rng)
       seeds.push(Seed { species: parent.species, position })
     }
+  }
+
+  seeds
+}
+
+// Returns seeds that are each as likely to be at one point of the map as at any other.
+pub fn seeds_all_over(
+  ground: Ground,
+  species: Size,
+  count: Size,
+  edit rng: random.Rng,
+) -> List<Seed> {
+  claim result.size == count
+  claim every seed in result {
+    seed.species == species and ground.cell_at(seed.position) is not none
+  }
+
+  var seeds = List<Seed>()
+  for _ in 0..count {
+    position = Point { x: rng.below(ground.width()), y: rng.below(ground.depth()) }
+    seeds.push(Seed { species, position })
   }
 
   seeds

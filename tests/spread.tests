@@ -70,3 +70,41 @@ test "the shortest ranges reach every point that's within them" {
   (seed_range, points_within) = each((0, 1), (1, 5), (2, 13), (5, 81))
   expect Set.of(seedlings_around(Point { x: 9, y: 9 }, seed_range, 4_000)).size == points_within
 }
+
+// Returns the seedlings' positions after scattering seed on a map that suits all of it.
+fn scattered_on(ground: Ground, seed_count: Int) -> List<Point> {
+  var land = Landscape(ground, [weed]), rng = random.new(1)
+  land.scatter(0, seed_count, edit rng).seedlings.map(plant => plant.position)
+}
+
+test "scattered seed covers the whole of a map evenly, whatever its shape" {
+  (columns, rows) = each((1, 1), (2, 3), (3, 2), (1, 2_000), (2_000, 1))
+  cell_size = each(1_000, longest / max(columns, rows))
+  (width, depth) = (columns * cell_size, rows * cell_size)
+  landed = scattered_on(open_ground(columns, rows, cell_size), 10_000)
+
+  var blocks = List.filled(25, 0)
+  for point in landed { blocks[5 * point.y / depth * 5 + 5 * point.x / width] += 1 }
+  expect landed.size == 10_000 and blocks.all(count => 320 < count < 480)
+
+  // Some of it is within half a percent of each edge.
+  for (low, high) in [(0, 1), (199, 200)] {
+    expect landed.any(point => low * width <= 200 * point.x < high * width)
+    expect landed.any(point => low * depth <= 200 * point.y < high * depth)
+  }
+}
+
+test "scattered seed reaches every point of a tiny map" {
+  (columns, rows, cell_size) = (each(1..4), each(1..4), each(1, 2))
+  landed = scattered_on(open_ground(columns, rows, cell_size), 1_000)
+  expect Set.of(landed).size == columns * rows * cell_size * cell_size
+}
+
+test "each parent drops its own seeds, around its own stem" {
+  var land = Landscape(open_ground(1, 1, longest), [Species { ..weed, seeds_per_season: 2.0 }])
+  var rng = random.new(1)
+  stems = land.scatter(0, 6_000, edit rng).seedlings.map(plant => plant.position)
+  landed = land.advance(edit rng).seedlings.map(plant => plant.position)
+  expect landed.size == 2 * stems.size
+  expect landed.chunks(2).map(pair => (pair[0], pair[1])) == stems.map(stem => (stem, stem))
+}
