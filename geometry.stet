@@ -21,6 +21,14 @@ pub fn Point.squared_distance(self, other: Point) -> Int {
 pub type Area = circle(center: Point, radius: Length) | rectangle(corner: Point, opposite: Point)
 
 pub fn Area.has(self, point: Point) -> Bool {
+  claim if self is :circle(center, radius) {
+    result == ((point.x - center.x).power(2) + (point.y - center.y).power(2) <= radius.power(2))
+  }
+
+  claim if self is :rectangle(a, b) {
+    result == (is_between(point.x, a.x, b.x) and is_between(point.y, a.y, b.y))
+  }
+
   match self {
     :circle(center, radius) => center.squared_distance(point) <= radius * radius
     :rectangle(a, b) => {
@@ -28,3 +36,5 @@ pub fn Area.has(self, point: Point) -> Bool {
     }
   }
 }
+
+spec fn is_between(value: Int, a: Int, b: Int) -> Bool { a <= value <= b or b <= value <= a }

@@ -70,6 +70,8 @@ pub fn Landscape.new(take ground: Ground, take species: List<Species>) -> Landsc
 
 // The number of living plants of a species.
 pub fn Landscape.count(self, species: Size) -> Size {
+  claim result == @plants.filter(plant => plant.species == species).size
+
   @plants.count(plant => plant.species == species)
 }
 
@@ -176,6 +178,7 @@ pub fn Landscape.clear(edit self, area: Area) -> ignorable Report {
 
   claim @plants == (old @plants).filter(plant => not area.has(plant.position))
   claim every death in result.deaths { death.cause == :cleared and area.has(death.plant.position) }
+  claim dead_plants(result.deaths) == (old @plants).filter(plant => area.has(plant.position))
 
   felled = @plants.filter(plant => area.has(plant.position))
   deaths = felled.map(plant => Death { plant, cause: :cleared })

@@ -12,10 +12,14 @@ pub spec fn dead_plants(deaths: [Death]) -> [Plant] { deaths.map(death => death.
 pub data Report { seedlings: List<Plant> = [], deaths: List<Death> = [] }
 
 pub fn Report.seedling_count(self, species: Size) -> Size {
+  claim result == @seedlings.filter(plant => plant.species == species).size
+
   @seedlings.count(plant => plant.species == species)
 }
 
 pub fn Report.death_count(self, species: Size) -> Size {
+  claim result == @deaths.filter(death => death.plant.species == species).size
+
   @deaths.count(death => death.plant.species == species)
 }
 
