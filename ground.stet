@@ -33,7 +33,8 @@ pub BadGround is Shown {
 }
 
 // Makes a map from its cells, given row by row.
-pub fn Ground.new(columns: Int, cell_size: Int, take cells: List<Cell>) -> Ground fails BadGround {
+pub fn Ground.new(columns: Int, cell_size: Int, take cells: List<Cell>) -> Ground fails BadGround
+    uses nothing {
   spec is_empty = columns < 1 or cell_size < 1 or (old cells).is_empty()
 
   claim if is_empty {

@@ -1,4 +1,7 @@
 // The plants that stand on a map, and every change that can be made to them.
+//
+// Each call `uses nothing`, so it can't read the clock or the system's random numbers. That's why
+// the same calls with the same generator give the same landscape.
 import random
 import ./geometry { Area, Point }
 import ./ground { Ground }
@@ -61,7 +64,7 @@ spec fn is_seedling(plant: Plant, species: [Species]) -> Bool {
 }
 
 // Makes a bare landscape. From here on, a species is named by its position in this list.
-pub fn Landscape.new(take ground: Ground, take species: List<Species>) -> Landscape {
+pub fn Landscape.new(take ground: Ground, take species: List<Species>) -> Landscape uses nothing {
   claim result.plants.is_empty()
   claim result.ground == old ground and identical(result.species, old species)
 
@@ -86,7 +89,7 @@ pub fn Landscape.plant(
   species: Size,
   position: Point,
   edit rng: random.Rng,
-) -> ignorable Plant fails Unsuitable {
+) -> ignorable Plant fails Unsuitable uses nothing {
   require species < @species.size
   claim succeeds == @species[species].can_root(@ground, position)
   claim if fails Unsuitable(reason) { @species[species].objection(@ground, position) == reason }
@@ -109,7 +112,7 @@ pub fn Landscape.scatter(
   species: Size,
   seed_count: Size,
   edit rng: random.Rng,
-) -> ignorable Report {
+) -> ignorable Report uses nothing {
   require species < @species.size
   claim result.accounts_for(old @plants, @plants) and result.deaths.is_empty()
   claim every kind: Size { @is_balanced(old self, result, kind) }
@@ -129,7 +132,7 @@ pub fn Landscape.scatter(
 
 // Runs one season. The plants drop their seeds and grow. Then they shade each other, and the
 // seedlings too, and some die of shade or old age.
-pub fn Landscape.advance(edit self, edit rng: random.Rng) -> ignorable Report {
+pub fn Landscape.advance(edit self, edit rng: random.Rng) -> ignorable Report uses nothing {
   claim result.accounts_for(old @plants, @plants)
   claim every kind: Size { @is_balanced(old self, result, kind) } by {
     counts_balance(result, old @plants, @plants, kind)
@@ -172,7 +175,7 @@ pub fn Landscape.advance(edit self, edit rng: random.Rng) -> ignorable Report {
 
 // Removes the plants whose stems are in an area. The ground is left as it was, so seed can fill the
 // area again.
-pub fn Landscape.clear(edit self, area: Area) -> ignorable Report {
+pub fn Landscape.clear(edit self, area: Area) -> ignorable Report uses nothing {
   claim result.accounts_for(old @plants, @plants) and result.seedlings.is_empty()
   claim every kind: Size { @is_balanced(old self, result, kind) }
 
