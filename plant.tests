@@ -12,6 +12,15 @@ test "seedlings vary in vigor and lifespan, over the whole of each range" {
   expect seedlings.all(plant => plant.crown_radius * 10 == plant.height * 4)
 }
 
+test "lifespans fill the last third of the species', however short or long that is" {
+  var rng = random.new(1)
+  third = each(1, 1_000, 1 << 60)
+  habits = Species { ..tree(), lifespan: 3 * third }
+  lifespans = List.filled_by(1_000, id => sprout(id, 0, habits, origin, edit rng).lifespan)
+  expect lifespans.min() is some(shortest) and 0 <= shortest - 2 * third <= third / 100
+  expect lifespans.max() is some(longest) and 0 <= 3 * third - longest <= third / 100
+}
+
 test "a seedling is never larger than its species" (habits: Species, seed: u8) {
   var rng = random.new(seed)
   seedling = sprout(0, 0, habits, origin, edit rng)

@@ -30,6 +30,19 @@ test "no seed is left out, however many there are to a parent, and however many 
   expect seeds_from(height: 5_000, light: 100, seeds_per_season: F64(rate), parents).size == 70_000
 }
 
+test "only a plant's height and light decide how many seeds it drops" (
+  plant: Plant,
+  habits: Species,
+  seed: u8,
+) {
+  var rng = random.new(seed)
+  for height in [plant.height, habits.full_height.ceil_div(2), habits.full_height] {
+    parent = Plant { ..plant, species: 0, position: origin, height }
+    seeds = seeds_of([parent], [Species { ..habits, seeds_per_season: 100.0 }], edit rng)
+    expect seeds.size == if 2 * height >= habits.full_height { parent.light } else { 0 }
+  }
+}
+
 test "a species can drop less than one seed a season" {
   seeds = seeds_from(height: 5_000, light: 100, seeds_per_season: 0.1, parents: 10_000)
   expect 900 < seeds.size < 1_100
