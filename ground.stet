@@ -74,6 +74,7 @@ pub fn Ground.cell_at(self, point: Point) -> Cell? {
       if @is_in_cell(point, column, row) { result == @cells[row * @columns + column] }
     }
   } by {
+    // Along each axis, dividing gives the only cell that has the point.
     in_one_cell(point.x, @cell_size)
     in_one_cell(point.y, @cell_size)
   }

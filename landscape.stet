@@ -163,7 +163,6 @@ pub fn Landscape.advance(edit self, edit rng: random.Rng) -> ignorable Report us
   seedlings = @germinate(seeds, edit rng)
   var standing = @plants.map(plant => plant.grown(@species[plant.species]))
   standing.extend(seedlings)
-  prove roll(standing) == roll(@plants) + roll(seedlings)
   share_light(edit standing)
   prove roll(standing) == roll(@plants) + roll(seedlings)
   (survivors, deaths) = thin(standing, @species)

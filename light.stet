@@ -65,7 +65,6 @@ pub proof fn fair_light_spares_the_taller(standing: [Plant]) {
     (plant.light < 100) == any other in standing { can_shade(other, plant) }
   } by {
     cover_needs_a_crown(plant, standing)
-    any_cover_costs_light(cover_on(plant, standing), plant)
   }
 }
 
@@ -73,7 +72,7 @@ pub proof fn fair_light_ignores_order(a: [Plant], b: [Plant]) {
   require is_permutation(a, b), has_fair_light(b)
   claim has_fair_light(a)
 
-  permutation_has_same_items(a, b)
+  // A plant's cover is a sum, which is the same in any order.
   prove every plant in a { cover_on(plant, a) == cover_on(plant, b) } by {
     permutation_sum(a, b, other => loss_to(plant, other))
   }
@@ -84,11 +83,6 @@ proof fn cover_needs_a_crown(plant: Plant, standing: [Plant]) {
   claim (cover_on(plant, standing) > 0) == any other in standing { can_shade(other, plant) }
 }
 
-proof fn any_cover_costs_light(cover: Int, plant: Plant) {
-  require cover >= 0
-  claim (light_through(cover, plant.crown_radius) < 100) == (cover > 0)
-}
-
 // The search leaves a crown out by its place in the list, and the rule leaves it out by its id.
 proof fn covers_agree(plants: [Plant], at: Int) {
   require is_in_id_order(plants), 0 <= at < plants.size
@@ -96,8 +90,6 @@ proof fn covers_agree(plants: [Plant], at: Int) {
 
   covers_agree_on_others(plants[at], plants[..at])
   covers_agree_on_others(plants[at], plants[at + 1..])
-  prove plants.map(disk).without(at) == plants[..at].map(disk) + plants[at + 1..].map(disk)
-  prove plants == plants[..at] + [plants[at]] + plants[at + 1..]
 }
 
 proof fn covers_agree_on_others(plant: Plant, others: [Plant]) {
