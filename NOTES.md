@@ -13,6 +13,8 @@
 4. Where crowns overlap, only the shorter plant loses light, and equals share the loss.
 5. Clearing an area removes the plants that stand in it, and touches no others.
 6. The same species, ground, calls and random numbers give the same landscape.
+7. A landscape never gives two plants the same id, even after one has died.
+8. Seed can land anywhere within its species' range, and no farther. Scattered seed can land anywhere on the map.
 
 ## Other rules
 - Each plant draws a vigor from 75% to 100% when it takes root. That scales its growth and its full height.

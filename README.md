@@ -69,11 +69,21 @@ A map can be 500 km on a side, and a height or a crown's radius can be 1 km. A n
 In bench/main.stet, a season takes about 0.25 s for 110,000 plants, and 3 s and 750 MB for 1.2 million.
 
 ## What's proved
-- After any call, each species' count is its previous count, plus its seedlings, minus its deaths.
-- Every plant is either still in its place or listed among the deaths. A plant that dies of old age has reached its lifespan, and one that dies of shade lost more light than it tolerates. No plant that is that old or that shaded survives a season.
-- No plant stands off the map, on a forbidden cell, or on soil outside its range of wetness, and `plant` refuses nothing else. Finding the cell that's under a point is only tested.
-- A crown is shaded by exactly those that overlap it and are at least as tall. The shorter of two bears all of their overlap, and equals bear half each. A crown that isn't shaded has full light, and more shade never gives more light. The size of an overlap, and how much light it costs, are only tested.
-- The fast search for neighbors gives each crown the light that comparing every pair would. That a season does this after growth, with the seedlings included, is only tested.
-- Clearing removes the plants that `Area.has` says are in the area, records them as cleared, and leaves the others as they were. The shapes themselves are only tested.
+These hold for every call that returns, on a landscape of any size.
+- **Counts.** After any call, each species' count is its previous count, plus its seedlings, minus its deaths.
+- **Deaths.** Every plant is either still in its place or listed among the deaths. One that dies of old age has reached its lifespan. One that dies of shade hasn't, and lost more light than it tolerates. No plant that is that old or that shaded survives a season.
+- **Ground.** No plant stands off the map, on a forbidden cell, or on soil outside its range of wetness. That's judged by the cell that you gave for the place where it stands, and no call changes the map or the species. `Ground` and `plant` refuse only what they should, and give the true reason.
+- **Light.** After `advance`, a plant has lost light if, and only if, its crown overlaps that of another that's at least as tall. That includes the season's seedlings and its dead, at their sizes after growth. The shorter of two bears all of their overlap, equals bear half each, and a plant's light is exactly what that much cover lets through. More cover never gives more light. The area of an overlap is only tested, unless one crown is wholly inside the other.
+- **Growth.** A season makes each plant one season older, and grows it by exactly what its light and vigor allow. None shrinks or outgrows its species, and each has a lifespan in the last third of its species'.
+- **Seed.** Each of a season's seedlings has a parent of its species, tall enough to seed and within range. `scatter` drops as many seeds as you ask for, all on the map. Every seed that lands on suitable ground takes root. That plants drop any seed at all, how much, and how it's spread are only tested.
+- **Ids.** A landscape never gives an id twice, even after its plant has died.
+- **Clearing.** It removes just the plants whose stems are in the circle or the rectangle, records them as cleared, and leaves the others as they were.
 
-The rest is tested, mostly by running random landscapes against a plain model in tests/model.tests. That covers growth, that seeds come from a grown parent within range, that ids are never reused, and that the same random numbers give the same landscape. Overflow and indexes are checked at run time.
+## What's only tested
+- The area where two crowns cross, against a sum of thin strips, for radii from 1 mm to 1 km (crown.tests).
+- The number of seeds that a plant drops (seed.tests), and that vigor and lifespan vary over the whole of their ranges (plant.tests).
+- That seed is thrown over the whole of its range, for ranges up to 500 km, and that `scatter` covers maps of many shapes evenly (tests/spread.tests).
+- That the same calls and random numbers give the same landscape. The compiler checks that they can't read the clock or the system's random numbers.
+- That calls return. Overflow, indexes and the ranges of numbers are checked at run time, and panic. tests/limits.tests tries species and maps at the ends of their ranges, and test/large_wood.stet runs over a million plants.
+
+tests/model.tests also runs random landscapes against a plain model of the rules.
