@@ -24,6 +24,23 @@ const seedbed = Stand { count: 100_000, height: 2_000, crown_radius: 400, width:
 const reeds = Stand { count: 90_000, height: 2_000, crown_radius: 10, width: 20_000 }
 const creepers = Stand { count: 10_000, height: 200, crown_radius: 3_000, width: 20_000 }
 
+// Returns a length that's as likely to be a few millimeters as a few meters.
+fn any_scale(greatest: Int, edit rng: random.Rng) -> Int {
+  F64(greatest).pow(rng.float()).to_int_clamped(1, greatest)
+}
+
+// Shares the wood's number of plants among two to four stands, which are near enough to meet.
+fn random_stands(edit rng: random.Rng) -> List<Stand> {
+  shares = List.filled_by(rng.between(2, 4), _ => any_scale(30, edit rng))
+  shares.map(share => Stand {
+    count: open_wood.count * share / shares.sum(),
+    height: any_scale(30_000, edit rng),
+    crown_radius: any_scale(10_000, edit rng),
+    corner: Point { x: any_scale(10_000, edit rng), y: any_scale(10_000, edit rng) },
+    width: any_scale(50_000, edit rng),
+  })
+}
+
 fn planted(stands: [Stand], edit rng: random.Rng) -> Landscape {
   species = stands.map(stand => Species {
     name: "any",
@@ -68,6 +85,7 @@ fn is_quick(stands: [Stand]) -> Bool {
 }
 
 fn main() -> u8 {
-  landscapes: List<List<Stand>> = [[seedbed], [reeds, creepers]]
+  var landscapes: List<List<Stand>> = [[seedbed], [reeds, creepers]], rng = random.new(1)
+  for _ in 0..60 { landscapes.push(random_stands(edit rng)) }
   if landscapes.count(stands => not is_quick(stands)) > 0 { 1 } else { 0 }
 }
