@@ -66,7 +66,7 @@ So a tolerance below 75 needs a gap to grow in, 75 can wait under one layer of c
 ## Limits
 A map can be 500 km on a side, and a height or a crown's radius can be 1 km. A number outside its type's range panics, as does a species that isn't in the list, so check outside data first, as with `Percent.of(n)`. Stems have no width, so a seedling can stand right beside a trunk.
 
-In bench/main.stet, a season takes about 0.25 s for 110,000 plants, and 3 s and 750 MB for 1.2 million.
+In bench/main.stet, a season takes about 0.25 s for 110,000 plants, and 3 s and 800 MB for 1.2 million. Crowding them can make it a few times slower.
 
 ## What's proved
 These hold for every call that returns, on a landscape of any size.
@@ -85,5 +85,6 @@ These hold for every call that returns, on a landscape of any size.
 - That seed is thrown over the whole of its range, for ranges up to 500 km, and that `scatter` covers maps of many shapes evenly (tests/spread.tests).
 - That the same calls and random numbers give the same landscape. The compiler checks that they can't read the clock or the system's random numbers.
 - That calls return. Overflow, indexes and the ranges of numbers are checked at run time, and panic. tests/limits.tests tries species and maps at the ends of their ranges, and test/large_wood.stet runs over a million plants.
+- That a season among crowded plants takes at most six times as long as in an open wood, for about 60 landscapes of 100,000 plants (test/crowds.stet).
 
 tests/model.tests also runs random landscapes against a plain model of the rules.

@@ -2,17 +2,27 @@
 //
 // The crowns go into a tree of nested boxes. A grid would need one size of cell to suit both
 // seedlings and giants, and both a dense clump and the empty land around it.
+//
+// The tree divides crowns by radius as well as by place. Otherwise a box of thin, tall crowns and
+// wide, low ones would seem both wide and tall, and every search nearby would have to open it.
 import ./crown { Crown, light_through, overlaps }
+import ./geometry { Coordinate }
 import ./ground { Percent }
+import ./species { Extent }
 
 // A search reads this many crowns about as fast as it could divide them further.
-const leaf_size = 16
+const leaf_size = 8
 
 // The width of the strips that searches sweep along. It only affects speed.
 const sweep_width = 20_000
 
-// A box that's seen from above, and the height of the tallest crown in it.
-type Bounds { low_x: Int, high_x: Int, low_y: Int, high_y: Int, height: Int }
+type Axis = x | y | radius
+
+// It includes both ends.
+type Span { low: Coordinate, high: Coordinate }
+
+// A box around some crowns' centers and radii, and the height of the tallest.
+type Bounds { x: Span, y: Span, radius: Span, height: Extent }
 
 type Contents = leaf(List<Crown>) | split(Canopy, Canopy)
 
@@ -68,8 +78,8 @@ fn Canopy.new(take crowns: List<Crown>) -> Canopy {
   bounds = Bounds.around(crowns)
   if crowns.size <= leaf_size { return Canopy { bounds, contents: :leaf(crowns) } }
 
-  is_wide = bounds.high_x - bounds.low_x >= bounds.high_y - bounds.low_y
-  crowns.sort_by_int(crown => if is_wide { crown.center.x } else { crown.center.y })
+  axis = bounds.longest_axis()
+  crowns.sort_by_int(crown => Bounds.of(crown).along(axis).low)
   second_half = crowns.split_off(crowns.size / 2)
 
   // allow(deep-input): each level halves the crowns
@@ -109,18 +119,34 @@ fn Canopy.cover(self, crown: Crown, limit: Int) -> Int {
       total
     }
     :split(first, second) => {
-      from_first = first.cover(crown, limit)
-      from_first + second.cover(crown, limit - from_first)
+      // Start with the crowns that are most like this one in place and radius. In a crowd, a few
+      // of those reach the limit, where it could take thousands that are smaller or farther off.
+      if first.bounds.distance_to(crown) <= second.bounds.distance_to(crown) {
+        near = first.cover(crown, limit)
+        near + second.cover(crown, limit - near)
+      } else {
+        near = second.cover(crown, limit)
+        near + first.cover(crown, limit - near)
+      }
     }
   }
 }
 
+fn Span.of(value: Coordinate) -> Span { Span { low: value, high: value } }
+
+fn Span.length(self) -> Int { @high - @low }
+
+fn Span.union(self, other: Span) -> Span {
+  Span { low: min(@low, other.low), high: max(@high, other.high) }
+}
+
+fn Span.gap(self, value: Coordinate) -> Int { max(max(@low - value, value - @high), 0) }
+
 fn Bounds.of(crown: Crown) -> Bounds {
   Bounds {
-    low_x: crown.center.x - crown.radius,
-    high_x: crown.center.x + crown.radius,
-    low_y: crown.center.y - crown.radius,
-    high_y: crown.center.y + crown.radius,
+    x: Span.of(crown.center.x),
+    y: Span.of(crown.center.y),
+    radius: Span.of(crown.radius),
     height: crown.height,
   }
 }
@@ -136,21 +162,37 @@ fn Bounds.around(crowns: [Crown]) -> Bounds {
 
 fn Bounds.union(self, other: Bounds) -> Bounds {
   Bounds {
-    low_x: min(@low_x, other.low_x),
-    high_x: max(@high_x, other.high_x),
-    low_y: min(@low_y, other.low_y),
-    high_y: max(@high_y, other.high_y),
+    x: @x.union(other.x),
+    y: @y.union(other.y),
+    radius: @radius.union(other.radius),
     height: max(@height, other.height),
   }
 }
 
+fn Bounds.along(self, axis: Axis) -> Span {
+  match axis {
+    :x => @x
+    :y => @y
+    :radius => @radius
+  }
+}
+
+fn Bounds.longest_axis(self) -> Axis {
+  if @radius.length() > max(@x.length(), @y.length()) { return :radius }
+  if @x.length() >= @y.length() { :x } else { :y }
+}
+
+// How far a crown is from being in the box, in place and in radius.
+fn Bounds.distance_to(self, crown: Crown) -> Int {
+  @x.gap(crown.center.x) + @y.gap(crown.center.y) + @radius.gap(crown.radius)
+}
+
+// Whether the widest and tallest crown that the box allows would shade this one, from the nearest
+// place in the box.
 fn Bounds.may_shade(self, crown: Crown) -> Bool {
-  own = Bounds.of(crown)
-  @height >= own.height
-    and @low_x < own.high_x
-    and own.low_x < @high_x
-    and @low_y < own.high_y
-    and own.low_y < @high_y
+  (across, along) = (@x.gap(crown.center.x), @y.gap(crown.center.y))
+  reach = @radius.high + crown.radius
+  @height >= crown.height and across * across + along * along < reach * reach
 }
 
 spec fn Bounds.holds(self, crown: Crown) -> Bool { @union(Bounds.of(crown)) == self }
@@ -166,14 +208,13 @@ proof fn out_of_reach(bounds: Bounds, neighbor: Crown, crown: Crown) {
   require bounds.holds(neighbor), not bounds.may_shade(crown)
   claim crown.cover_from(neighbor) == 0
 
-  spec across = crown.center.x - neighbor.center.x
-  spec along = crown.center.y - neighbor.center.y
-  too_far(across, along, crown.radius + neighbor.radius)
+  // The neighbor is no nearer than the box, and no wider than the box allows.
+  squares_keep_order(bounds.x.gap(crown.center.x), crown.center.x - neighbor.center.x)
+  squares_keep_order(bounds.y.gap(crown.center.y), crown.center.y - neighbor.center.y)
+  squares_keep_order(crown.radius + neighbor.radius, bounds.radius.high + crown.radius)
 }
 
-proof fn too_far(across: Int, along: Int, reach: Int) {
-  require reach >= 0
-  claim if across.abs() >= reach or along.abs() >= reach {
-    across.power(2) + along.power(2) >= reach.power(2)
-  }
+proof fn squares_keep_order(small: Int, large: Int) {
+  require 0 <= small <= large.abs()
+  claim small.power(2) <= large.power(2)
 }

@@ -24,6 +24,23 @@ const seedbed = Stand { count: 100_000, height: 2_000, crown_radius: 400, width:
 const reeds = Stand { count: 90_000, height: 2_000, crown_radius: 10, width: 20_000 }
 const creepers = Stand { count: 10_000, height: 200, crown_radius: 3_000, width: 20_000 }
 
+// Seed with no range falls on one spot, which leaves only the crowns' sizes to tell them apart.
+const heap = Stand {
+  count: 90_000,
+  height: 12,
+  crown_radius: 800,
+  corner: Point { x: 90, y: 840 },
+  width: 1,
+}
+
+const tuft = Stand {
+  count: 10_000,
+  height: 1_800,
+  crown_radius: 25,
+  corner: Point { x: 40, y: 170 },
+  width: 120,
+}
+
 // Returns a length that's as likely to be a few millimeters as a few meters.
 fn any_scale(greatest: Int, edit rng: random.Rng) -> Int {
   F64(greatest).pow(rng.float()).to_int_clamped(1, greatest)
@@ -85,7 +102,8 @@ fn is_quick(stands: [Stand]) -> Bool {
 }
 
 fn main() -> u8 {
-  var landscapes: List<List<Stand>> = [[seedbed], [reeds, creepers]], rng = random.new(1)
+  var landscapes: List<List<Stand>> = [[seedbed], [reeds, creepers], [heap, tuft]]
+  var rng = random.new(1)
   for _ in 0..60 { landscapes.push(random_stands(edit rng)) }
   if landscapes.count(stands => not is_quick(stands)) > 0 { 1 } else { 0 }
 }
