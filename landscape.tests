@@ -19,6 +19,13 @@ test "planting on bad ground says why, and plants nothing" {
   expect land.plants.is_empty()
 }
 
+test "planting by hand gives every vigor and lifespan" {
+  var land = Landscape(meadow(), [tree()]), rng = random.new(1)
+  for _ in 0..1_000 { land.plant(0, middle, edit rng) }
+  expect Set.of(land.plants.map(plant => plant.vigor)).size == 26
+  expect Set.of(land.plants.map(plant => plant.lifespan)).size == 21
+}
+
 test "ids aren't given again after their plants have died" {
   var land = Landscape(meadow(), [tree()]), rng = random.new(1), last_id = -1
   for _ in 0..3 {
