@@ -64,7 +64,11 @@ demo/main.stet grows four species along a stream, fells part of the wood, and dr
 So a tolerance below 75 needs a gap to grow in, 75 can wait under one layer of crowns, and 94 can wait under two. A species that dies out stays out, unless you scatter more.
 
 ## Limits
-A map can be 500 km on a side, and a height or a crown's radius can be 1 km. A number outside its type's range panics, as does a species that isn't in the list, so check outside data first, as with `Percent.of(n)`. Stems have no width, so a seedling can stand right beside a trunk.
+A map can be 500 km on a side, and a height or a crown's radius can be 1 km. Stems have no width, so a seedling can stand right beside a trunk.
+
+A number outside its type's range panics, as does a `driest` above `wettest`, so check outside data first, as with `Percent.of(n)`. `plant` and `scatter` panic on a species that isn't in the list, but the counts just give 0 for one.
+
+Every seed that takes root is kept in memory until the end of its season. So `seeds_per_season` should count only those that would sprout, and not the thousands that a real tree drops.
 
 In bench/main.stet, a season takes about 0.25 s for 110,000 plants, and 3 s and 800 MB for 1.2 million. Crowding them can make it a few times slower.
 

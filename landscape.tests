@@ -19,6 +19,12 @@ test "planting on bad ground says why, and plants nothing" {
   expect land.plants.is_empty()
 }
 
+test "a species that isn't in the list has a count of 0" {
+  var land = Landscape(meadow(), [tree()]), rng = random.new(1)
+  report = land.scatter(0, 10, edit rng)
+  expect land.count(1) == 0 and report.seedling_count(1) == 0 and report.death_count(1) == 0
+}
+
 test "planting by hand gives every vigor and lifespan" {
   var land = Landscape(meadow(), [tree()]), rng = random.new(1)
   for _ in 0..1_000 { land.plant(0, middle, edit rng) }
