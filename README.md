@@ -49,7 +49,7 @@ demo/main.stet grows four species along a stream, fells part of the wood, and dr
 | `scatter(species, seed_count, edit rng)` | Drops seeds all over the map. Those on suitable ground take root. |
 | `plant(species, position, edit rng)` | Plants one seedling and returns it, or fails with `:off_map`, `:forbidden`, `:too_dry` or `:too_wet`. |
 | `advance(edit rng)` | Runs one season. |
-| `clear(area)` | Removes the plants whose stems are in a circle or a rectangle, including its edge. |
+| `clear(area)` | Removes the plants whose stems are in a circle or a rectangle, including its edge. The ground is left as it was, so the area can grow back. |
 | `plants` | The living plants, each with its `id`, `species`, `position`, `height`, `crown_radius`, `age` and `light`. |
 | `count(species)` | The number of living plants of a species. |
 
@@ -65,6 +65,10 @@ So a tolerance below 75 needs a gap to grow in, 75 can wait under one layer of c
 
 ## Limits
 A map can be 500 km on a side, and a height or a crown's radius can be 1 km. Stems have no width, so a seedling can stand right beside a trunk.
+
+A thick enough crowd of equals can die out altogether, even under open sky, since each is shaded by half of every other. Two equals on one spot get 62% of the light each, three get 25% and nine get none.
+
+Shade counts the same wherever on a crown it falls. The shade from several neighbors is added up and spread evenly, even if they all hang over the same side. So where one neighbor leaves a plant 87% of its light, ten in that same place leave it 12%.
 
 A number outside its type's range panics, as does a `driest` above `wettest`, so check outside data first, as with `Percent.of(n)`. `plant` and `scatter` panic on a species that isn't in the list, but the counts just give 0 for one.
 
