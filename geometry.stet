@@ -1,5 +1,7 @@
 // Lengths and places. They're whole millimeters, so that "equally tall" and "just touching" are
 // exact.
+import ./rectangle { Rectangle }
+import ./stretch { Stretch }
 
 // 500 kilometers. The square of the distance between any two points then fits in an Int.
 pub const max_length = 500_000_000
@@ -17,8 +19,12 @@ pub fn Point.squared_distance(self, other: Point) -> Int {
   (@x - other.x) * (@x - other.x) + (@y - other.y) * (@y - other.y)
 }
 
-// A region that includes its edge. A rectangle is given by any two opposite corners.
-pub type Area = circle(center: Point, radius: Length) | rectangle(corner: Point, opposite: Point)
+// A region that includes its edge. A rectangle is given by any two opposite corners. A path holds
+// everything within its radius of the straight lines between successive points.
+pub type Area =
+  | circle(center: Point, radius: Length)
+  | rectangle(corner: Point, opposite: Point)
+  | path(points: List<Point>, radius: Length)
 
 pub fn Area.has(self, point: Point) -> Bool {
   claim if self is :circle(center, radius) {
@@ -34,7 +40,22 @@ pub fn Area.has(self, point: Point) -> Bool {
     :rectangle(a, b) => {
       min(a.x, b.x) <= point.x <= max(a.x, b.x) and min(a.y, b.y) <= point.y <= max(a.y, b.y)
     }
+    :path(points, radius) => {
+      for at in 0..points.size {
+        if stretch_to(at, points, radius).touches(Rectangle.at(point)) { return true }
+      }
+
+      false
+    }
   }
+}
+
+// The stretch that ends at one of a path's points. The first has no length, so that a path of one
+// point is a circle.
+fn stretch_to(at: Size, points: [Point], radius: Length) -> Stretch {
+  require at < points.size
+
+  Stretch { from: points[max(at - 1, 0)], to: points[at], radius }
 }
 
 spec fn is_between(value: Int, a: Int, b: Int) -> Bool { a <= value <= b or b <= value <= a }
