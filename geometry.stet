@@ -50,6 +50,26 @@ pub fn Area.has(self, point: Point) -> Bool {
   }
 }
 
+// A part of an area that's simple enough to compare with a rectangle in one step.
+pub type Piece = rectangle(Rectangle) | stretch(Stretch)
+
+pub fn Piece.touches(self, target: Rectangle) -> Bool {
+  match self {
+    :rectangle(rectangle) => rectangle.touches(target)
+    :stretch(stretch) => stretch.touches(target)
+  }
+}
+
+// Returns pieces that together make up the area. They may overlap.
+internal fn Area.pieces(self) -> List<Piece> {
+  match self {
+    :circle(center, radius) => [:stretch(Stretch { from: center, to: center, radius })]
+    :rectangle(a, b) => [:rectangle(Rectangle.between(a, b))]
+    :path(points, radius) =>
+      List.filled_by(points.size, at => Piece.stretch(stretch_to(at, points, radius)))
+  }
+}
+
 // The stretch that ends at one of a path's points. The first has no length, so that a path of one
 // point is a circle.
 fn stretch_to(at: Size, points: [Point], radius: Length) -> Stretch {

@@ -1,10 +1,27 @@
 // The map that plants grow on.
-import ./geometry { Length, Point, max_length }
+import ./geometry { Area, Length, Piece, Point, max_length }
+import ./rectangle { Rectangle }
 
 pub type Percent = Int where 0 <= it <= 100
 
 // Soil has a wetness, from 0 for the driest to 100 for the wettest.
 pub type Cell = forbidden | soil(Percent)
+
+pub type WetnessShift = Int where -100 <= it <= 100
+
+// `:soil` also replaces forbidden ground, which `:shift` leaves alone.
+pub type GroundChange = forbid | soil(Percent) | shift(WetnessShift)
+
+fn GroundChange.applied_to(self, cell: Cell) -> Cell {
+  match self {
+    :forbid => :forbidden
+    :soil(wetness) => :soil(wetness)
+    :shift(amount) => match cell {
+      :forbidden => :forbidden
+      :soil(wetness) => :soil((wetness + amount).clamp(0, 100))
+    }
+  }
+}
 
 // A rectangle of square cells, stored row by row, with its first cell's corner at (0, 0).
 pub type Ground {
@@ -81,6 +98,65 @@ pub fn Ground.cell_at(self, point: Point) -> Cell? {
 
   if not (0 <= point.x < @width() and 0 <= point.y < @depth()) { return none }
   @cells[point.y / @cell_size * @columns + point.x / @cell_size]
+}
+
+// Changes each cell that an area touches, just once.
+internal fn Ground.change(edit self, area: Area, change: GroundChange) {
+  whole_map = Block { left: 0, right: @columns, top: 0, bottom: @rows }
+  @change_block(whole_map, area.pieces(), change)
+}
+
+// The cells in columns `left..right` of rows `top..bottom`.
+data Block { left: Length, right: Length, top: Length, bottom: Length }
+  where left < right and top < bottom
+
+// Trying this many cells one by one is about as fast as dividing them further.
+const small_block = 32
+
+// Halves a block until it's small, and passes down only the pieces that touch it. So a cell is only
+// compared with the parts of a path that come near it, and no cell is reached twice.
+fn Ground.change_block(edit self, block: Block, pieces: [Piece], change: GroundChange) {
+  require block.right <= @columns, block.bottom <= @rows
+
+  Block { left, right, top, bottom } = block
+  outline = @outline(block)
+  near = pieces.filter(piece => piece.touches(outline))
+  if near.is_empty() { return }
+
+  if (right - left) * (bottom - top) <= small_block {
+    for row in top..bottom {
+      for column in left..right {
+        square = @outline(Block { left: column, right: column + 1, top: row, bottom: row + 1 })
+        if near.any(piece => piece.touches(square)) {
+          at = row * @columns + column
+          @cells[at] = change.applied_to(@cells[at])
+        }
+      }
+    }
+  } else {
+    (first, second) = block.halves()
+    @change_block(first, near, change)
+    @change_block(second, near, change)
+  }
+}
+
+// Cuts across the longer side.
+fn Block.halves(self) -> (Block, Block) {
+  if @right - @left >= @bottom - @top {
+    middle = (@left + @right) / 2
+    (Block { ..self, right: middle }, Block { ..self, left: middle })
+  } else {
+    middle = (@top + @bottom) / 2
+    (Block { ..self, bottom: middle }, Block { ..self, top: middle })
+  }
+}
+
+// The rectangle from a block's first millimeter to its last.
+fn Ground.outline(self, block: Block) -> Rectangle {
+  Rectangle {
+    low: Point { x: block.left * @cell_size, y: block.top * @cell_size },
+    high: Point { x: block.right * @cell_size - 1, y: block.bottom * @cell_size - 1 },
+  }
 }
 
 // A cell includes its lower edges, and not its upper ones.

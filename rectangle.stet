@@ -3,9 +3,23 @@ import ./geometry { Point }
 
 pub data Rectangle { low: Point, high: Point } where low.x <= high.x and low.y <= high.y
 
+pub fn Rectangle.between(corner: Point, opposite: Point) -> Rectangle {
+  Rectangle {
+    low: Point { x: min(corner.x, opposite.x), y: min(corner.y, opposite.y) },
+    high: Point { x: max(corner.x, opposite.x), y: max(corner.y, opposite.y) },
+  }
+}
+
 pub fn Rectangle.at(point: Point) -> Rectangle { Rectangle { low: point, high: point } }
 
 // The rectangle's nearest point to another, which is that point itself if it's inside.
 pub fn Rectangle.nearest_to(self, point: Point) -> Point {
   Point { x: point.x.clamp(@low.x, @high.x), y: point.y.clamp(@low.y, @high.y) }
+}
+
+pub fn Rectangle.touches(self, other: Rectangle) -> Bool {
+  @low.x <= other.high.x
+    and other.low.x <= @high.x
+    and @low.y <= other.high.y
+    and other.low.y <= @high.y
 }

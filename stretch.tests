@@ -35,15 +35,8 @@ fn Stretch.plainly_touches(self, target: Rectangle) -> Bool {
   false
 }
 
-fn between(a: Point, b: Point) -> Rectangle {
-  Rectangle {
-    low: Point { x: min(a.x, b.x), y: min(a.y, b.y) },
-    high: Point { x: max(a.x, b.x), y: max(a.y, b.y) },
-  }
-}
-
 test "every small stretch touches the rectangles that it plainly should" {
-  target = between(Point { x: 3, y: 3 }, Point { x: each(3, 4, 6), y: each(3, 5) })
+  target = Rectangle.between(Point { x: 3, y: 3 }, Point { x: each(3, 4, 6), y: each(3, 5) })
   points = List.filled_by(100, at => Point { x: at % 10, y: at / 10 })
   radius = each(0..4)
   for from in points {
@@ -55,7 +48,7 @@ test "every small stretch touches the rectangles that it plainly should" {
 }
 
 test "so does a stretch of any size" (stretch: Stretch, corner: Point, opposite: Point) {
-  target = between(corner, opposite)
+  target = Rectangle.between(corner, opposite)
   expect stretch.touches(target) == stretch.plainly_touches(target)
 }
 
@@ -73,7 +66,7 @@ test "the longest stretches reach a rectangle at just the right radius" (seed: I
   var rng = random.new(seed)
   for _ in 0..20 {
     (from, to, corner) = (anywhere(edit rng), anywhere(edit rng), anywhere(edit rng))
-    target = between(corner, if rng.chance(0.5) { corner } else { anywhere(edit rng) })
+    target = Rectangle.between(corner, if rng.chance(0.5) { corner } else { anywhere(edit rng) })
 
     // A search by halves ends by trying the radii on either side of the true distance.
     var low = 0, high = max_length
