@@ -4,7 +4,7 @@
 // the same calls with the same generator give the same landscape.
 import random
 import ./geometry { Area, Point }
-import ./ground { Ground }
+import ./ground { Ground, GroundChange }
 import ./light {
   fair_light_ignores_order, fair_light_spares_the_taller, has_fair_light, only_the_overtopped_lose,
   share_light,
@@ -23,14 +23,20 @@ pub type Landscape {
   pub readonly plants: List<Plant>,
   next_id: Int,
 }
-  // Nothing stands on forbidden or unsuitable ground.
-  claim every plant in @plants { is_well_rooted(plant, @species, @ground) }
+  // Nothing stands off the map or on forbidden ground.
+  claim every plant in @plants { @ground.cell_at(plant.position) is some(:soil(_)) }
+
+  // Only a change to the ground can leave a plant on the wrong soil.
+  claim every method except [change_ground] {
+    if (old self).suits_every_plant() { @suits_every_plant() }
+  }
 
   // Nothing is larger or older than its species allows.
   claim every plant in @plants { is_in_its_span(plant, @species) }
 
-  // The map and the species stay as the user gave them, since every rule is judged by those.
-  claim every method { @ground == old @ground and identical(@species, old @species) }
+  // The map and the species change only as the user asks, since every rule is judged by those.
+  claim every method { identical(@species, old @species) }
+  claim every method except [change_ground] { @ground == old @ground }
 
   // No two living plants share an id, and an id that has been given out is never free again.
   claim is_in_id_order(@plants)
@@ -40,6 +46,10 @@ pub type Landscape {
       if (old self).has_given(id) { @has_given(id) }
     }
   }
+
+spec fn Landscape.suits_every_plant(self) -> Bool {
+  every plant in @plants { is_well_rooted(plant, @species, @ground) }
+}
 
 spec fn Landscape.has_given(self, id: Int) -> Bool { id < @next_id }
 
@@ -117,6 +127,7 @@ pub fn Landscape.scatter(
   claim result.accounts_for(old @plants, @plants) and result.deaths.is_empty()
   claim every kind: Size { @is_balanced(old self, result, kind) }
   claim @gave_new_ids(old self, result.seedlings)
+  claim every plant in result.seedlings { is_well_rooted(plant, @species, @ground) }
   claim every plant in result.seedlings { is_seedling(plant, @species) }
 
   // The plants that were there are left alone, and every seed on suitable ground takes root.
@@ -190,6 +201,30 @@ pub fn Landscape.clear(edit self, area: Area) -> ignorable Report uses nothing {
   Report { deaths }
 }
 
+// Changes each cell that an area touches, and uproots the plants whose stems that leaves on
+// forbidden ground. Plants that it leaves on the wrong soil aren't harmed until a season passes.
+pub fn Landscape.change_ground(edit self, area: Area, change: GroundChange) -> ignorable Report
+    uses nothing {
+  claim result.accounts_for(old @plants, @plants) and result.seedlings.is_empty()
+  claim every kind: Size { @is_balanced(old self, result, kind) }
+
+  claim @plants == (old @plants).filter(plant => not is_forbidden(plant, @ground))
+  claim every death in result.deaths { death.cause == :uprooted }
+  claim dead_plants(result.deaths) == (old @plants).filter(plant => is_forbidden(plant, @ground))
+
+  @ground.change(area, change)
+  uprooted = @plants.filter(plant => is_forbidden(plant, @ground))
+  deaths = uprooted.map(plant => Death { plant, cause: :uprooted })
+  @plants.retain(plant => not is_forbidden(plant, @ground))
+  prove roll_of_dead(deaths) == roll(uprooted)
+  proof roll_ignores_order(@plants, uprooted, old @plants)
+  Report { deaths }
+}
+
+fn is_forbidden(plant: Plant, ground: Ground) -> Bool {
+  ground.cell_at(plant.position) is some(:forbidden)
+}
+
 // Returns a seedling for each seed that's on suitable ground. The caller adds them to the plants.
 fn Landscape.germinate(edit self, seeds: [Seed], edit rng: random.Rng) -> List<Plant> {
   claim identical(self, Landscape { ..old self, next_id: @next_id })
@@ -243,7 +278,7 @@ spec fn died_naturally(death: Death, species: [Species]) -> Bool {
     :old_age => plant.age >= plant.lifespan
     :shade =>
       plant.age < plant.lifespan and plant.light + species[plant.species].shade_tolerance < 100
-    :cleared => false
+    :cleared | :uprooted => false
   }
 }
 

@@ -35,7 +35,7 @@ pub spec fn is_in_id_order(plants: [Plant]) -> Bool {
   }
 }
 
-pub type Cause = old_age | shade | cleared
+pub type Cause = old_age | shade | cleared | uprooted
 
 // The next four functions state the rules of a plant's life for claims. They share no arithmetic
 // with the code below them, which they check.

@@ -19,6 +19,7 @@ pub type Ground = ground.Ground
 pub type Cell = ground.Cell
 pub type Point = geometry.Point
 pub type Area = geometry.Area
+pub type GroundChange = ground.GroundChange
 
 // What comes back.
 pub type Plant = plant.Plant
@@ -38,3 +39,4 @@ pub type Percent = ground.Percent
 pub type Seasons = species.Seasons
 pub type SeedRate = species.SeedRate
 pub type Vigor = plant.Vigor
+pub type WetnessShift = ground.WetnessShift
