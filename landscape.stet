@@ -26,12 +26,12 @@ pub type Landscape {
   // Nothing stands off the map or on forbidden ground.
   claim every plant in @plants { @ground.cell_at(plant.position) is some(:soil(_)) }
 
-  // Only a change to the ground can leave a plant on the wrong soil.
+  // Only a change to the ground can leave a plant on the wrong soil, or under stress.
   claim every method except [change_ground] {
     if (old self).suits_every_plant() { @suits_every_plant() }
   }
 
-  // Nothing is larger or older than its species allows.
+  // Nothing is larger, older or more stressed than its species allows.
   claim every plant in @plants { is_in_its_span(plant, @species) }
 
   // The map and the species change only as the user asks, since every rule is judged by those.
@@ -48,7 +48,9 @@ pub type Landscape {
   }
 
 spec fn Landscape.suits_every_plant(self) -> Bool {
-  every plant in @plants { is_well_rooted(plant, @species, @ground) }
+  every plant in @plants {
+    is_well_rooted(plant, @species, @ground) and plant.stress == 0
+  }
 }
 
 spec fn Landscape.has_given(self, id: Int) -> Bool { id < @next_id }
@@ -67,6 +69,7 @@ spec fn is_in_its_span(plant: Plant, species: [Species]) -> Bool {
   plant.species < species.size
     and plant.is_true_to(species[plant.species])
     and plant.age < plant.lifespan
+    and 0 <= plant.stress <= species[plant.species].endurance
 }
 
 spec fn is_seedling(plant: Plant, species: [Species]) -> Bool {
@@ -141,8 +144,8 @@ pub fn Landscape.scatter(
   Report { seedlings }
 }
 
-// Runs one season. The plants drop their seeds and grow. Then they shade each other, and the
-// seedlings too, and some die of shade or old age.
+// Runs one season. The plants drop their seeds and grow, if their soil suits them. Then they shade
+// each other, and the seedlings too, and some die of old age, the wrong soil or shade.
 pub fn Landscape.advance(edit self, edit rng: random.Rng) -> ignorable Report uses nothing {
   claim result.accounts_for(old @plants, @plants)
   claim every kind: Size { @is_balanced(old self, result, kind) } by {
@@ -153,30 +156,33 @@ pub fn Landscape.advance(edit self, edit rng: random.Rng) -> ignorable Report us
   claim every plant in result.seedlings { is_well_rooted(plant, @species, @ground) }
   claim every plant in result.seedlings { is_seedling(plant, @species) }
   claim every plant in @plants + dead_plants(result.deaths) {
-    is_grown_from(plant, old @plants, @species) or is_one_of(plant, result.seedlings)
+    is_grown_from(plant, old @plants, @species, @ground) or is_one_of(plant, result.seedlings)
   }
 
-  claim every death in result.deaths { died_naturally(death, @species) }
+  claim every death in result.deaths { died_naturally(death, @species, @ground) }
   claim every plant in @plants { can_live(plant, @species) }
 
   // Every plant gets to seed, every seed on suitable ground takes root, and nothing else does.
-  claim last seeds_of(parents, habits, _) returned dropped
+  claim last seeds_of(parents, habits, soil, _) returned dropped
     and parents == old @plants
     and identical(habits, @species)
+    and soil == @ground
     and are_sprouts_of(result.seedlings, dropped, @species, @ground)
-  claim every plant in result.seedlings { seed_of(plant).has_parent_in(old @plants, @species) }
+  claim every plant in result.seedlings {
+    seed_of(plant).has_parent_in(old @plants, @species, @ground)
+  }
 
   // The light is shared among all that stood in this season, including those that it killed.
   claim has_fair_light(@plants + dead_plants(result.deaths))
   claim only_the_overtopped_lose(@plants + dead_plants(result.deaths))
 
-  seeds = seeds_of(@plants, @species, edit rng)
+  seeds = seeds_of(@plants, @species, @ground, edit rng)
   seedlings = @germinate(seeds, edit rng)
-  var standing = @plants.map(plant => plant.grown(@species[plant.species]))
+  var standing = @plants.map(plant => plant.grown(@species[plant.species], @ground))
   standing.extend(seedlings)
   share_light(edit standing)
   prove roll(standing) == roll(@plants) + roll(seedlings)
-  (survivors, deaths) = thin(standing, @species)
+  (survivors, deaths) = thin(standing, @species, @ground)
   proof fair_light_ignores_order(survivors + dead_plants(deaths), standing)
   proof fair_light_spares_the_taller(survivors + dead_plants(deaths))
   @plants = survivors
@@ -256,9 +262,10 @@ spec fn are_sprouts_of(
   })
 }
 
-spec fn is_grown_from(plant: Plant, before: [Plant], species: [Species]) -> Bool {
-  plant.species < species.size
-    and any earlier in before { plant.is_a_season_after(earlier, species[plant.species]) }
+spec fn is_grown_from(plant: Plant, before: [Plant], species: [Species], ground: Ground) -> Bool {
+  plant.species < species.size and any earlier in before {
+    plant.is_a_season_after(earlier, species[plant.species], ground)
+  }
 }
 
 // A seedling doesn't grow in the season that it takes root, but it may be shaded.
@@ -269,30 +276,42 @@ spec fn is_one_of(plant: Plant, seedlings: [Plant]) -> Bool {
 spec fn can_live(plant: Plant, species: [Species]) -> Bool {
   plant.species < species.size
     and plant.age < plant.lifespan
+    and plant.stress <= species[plant.species].endurance
     and plant.light + species[plant.species].shade_tolerance >= 100
 }
 
-spec fn died_naturally(death: Death, species: [Species]) -> Bool {
+spec fn died_naturally(death: Death, species: [Species], ground: Ground) -> Bool {
   plant = death.plant
-  plant.species < species.size and match death.cause {
-    :old_age => plant.age >= plant.lifespan
-    :shade =>
-      plant.age < plant.lifespan and plant.light + species[plant.species].shade_tolerance < 100
+  habits = species.get(plant.species) else return false
+  some(:soil(wetness)) = ground.cell_at(plant.position) else return false
+  (is_old, is_spent) = (plant.age >= plant.lifespan, plant.stress > habits.endurance)
+  match death.cause {
+    :old_age => is_old
+    :drought => not is_old and is_spent and wetness < habits.driest
+    :drowning => not is_old and is_spent and wetness > habits.wettest
+    :shade => not is_old and not is_spent and plant.light + habits.shade_tolerance < 100
     :cleared | :uprooted => false
   }
 }
 
+// Whether a plant stands on soil, and is under stress only if that soil is wrong for it.
+spec fn has_felt_its_soil(plant: Plant, species: [Species], ground: Ground) -> Bool {
+  ground.cell_at(plant.position) is some(:soil(_))
+    and (plant.stress == 0 or not is_well_rooted(plant, species, ground))
+}
+
 // Separates the survivors from the dead.
-fn thin(plants: [Plant], species: [Species]) -> (List<Plant>, List<Death>) {
+fn thin(plants: [Plant], species: [Species], ground: Ground) -> (List<Plant>, List<Death>) {
+  proved require every plant in plants { has_felt_its_soil(plant, species, ground) }
   claim is_permutation(roll(result.0) + roll_of_dead(result.1), roll(plants))
   claim is_permutation(result.0 + dead_plants(result.1), plants)
   claim if is_in_id_order(plants) { is_in_id_order(result.0) }
   claim every plant in result.0 { can_live(plant, species) and plants.has(plant) }
-  claim every death in result.1 { died_naturally(death, species) }
+  claim every death in result.1 { died_naturally(death, species, ground) }
 
   var survivors = List<Plant>(), deaths = List<Death>()
   for plant in plants {
-    match plant.fate(species[plant.species]) {
+    match plant.fate(species[plant.species], ground) {
       some(cause) => deaths.push(Death { plant, cause })
       none => survivors.push(plant)
     }

@@ -2,7 +2,7 @@
 import random
 import ./crown { Crown }
 import ./geometry { Point }
-import ./ground { Percent }
+import ./ground { Ground, Percent }
 import ./species { Extent, Seasons, Species }
 
 // Plants differ in vigor so that seedlings of one season don't stay tied for the light all their
@@ -27,6 +27,8 @@ pub data Plant {
   vigor: Vigor,
   // The age at which it dies, if nothing kills it sooner.
   lifespan: Seasons,
+  // The seasons in a row that it has just spent on soil that's too dry or too wet for it.
+  stress: Int = 0,
 }
 
 pub spec fn is_in_id_order(plants: [Plant]) -> Bool {
@@ -35,7 +37,7 @@ pub spec fn is_in_id_order(plants: [Plant]) -> Bool {
   }
 }
 
-pub type Cause = old_age | shade | cleared | uprooted
+pub type Cause = old_age | shade | cleared | uprooted | drought | drowning
 
 // The next four functions state the rules of a plant's life for claims. They share no arithmetic
 // with the code below them, which they check.
@@ -52,25 +54,32 @@ pub spec fn Plant.is_seedling_of(self, habits: Species) -> Bool {
   @is_true_to(habits)
     and @age == 0
     and @light == 100
+    and @stress == 0
     and @height == rounded_up(min(habits.growth, habits.full_height) * @vigor, 100)
 }
 
-// Whether this is the same plant as `earlier`, with one more season's age and growth. Its light may
-// be anything.
-pub spec fn Plant.is_a_season_after(self, earlier: Plant, habits: Species) -> Bool {
+// Whether this is the same plant as `earlier`, with one more season's age, and with growth or else
+// stress, as its soil decides. Its light may be anything.
+pub spec fn Plant.is_a_season_after(self, earlier: Plant, habits: Species, ground: Ground) -> Bool {
   gain = rounded_up(rounded_up(habits.growth * @vigor, 100) * earlier.light, 100)
   (@id, @species, @position) == (earlier.id, earlier.species, earlier.position)
     and (@vigor, @lifespan) == (earlier.vigor, earlier.lifespan)
     and @age == earlier.age + 1
-    and @height == min(earlier.height + gain, rounded_up(habits.full_height * @vigor, 100))
     and @is_true_to(habits)
+    and if habits.can_root(ground, @position) {
+      @stress == 0
+        and @height == min(earlier.height + gain, rounded_up(habits.full_height * @vigor, 100))
+    } else {
+      @stress == earlier.stress + 1
+        and (@height, @crown_radius) == (earlier.height, earlier.crown_radius)
+    }
 }
 
 spec fn rounded_up(amount: Int, divisor: Extent) -> Int { (amount + divisor - 1) / divisor }
 
 // A plant never shrinks, and is never larger than its species.
-pub proof fn growth_is_bounded(earlier: Plant, later: Plant, habits: Species) {
-  require earlier.is_true_to(habits), later.is_a_season_after(earlier, habits)
+pub proof fn growth_is_bounded(earlier: Plant, later: Plant, habits: Species, ground: Ground) {
+  require earlier.is_true_to(habits), later.is_a_season_after(earlier, habits, ground)
 
   claim earlier.height <= later.height <= habits.full_height
   claim earlier.crown_radius <= later.crown_radius <= habits.full_crown_radius
@@ -99,19 +108,30 @@ internal fn Plant.crown(self) -> Crown {
   Crown { center: @position, radius: @crown_radius, height: @height }
 }
 
-// Returns the plant a season older. It grows in proportion to its light.
-internal fn Plant.grown(self, habits: Species) -> Plant {
-  claim if @is_true_to(habits) and @age < @lifespan { result.is_a_season_after(self, habits) }
+// Returns the plant a season older. It grows in proportion to its light, unless it's on the wrong
+// soil.
+internal fn Plant.grown(self, habits: Species, ground: Ground) -> Plant {
+  claim if @is_true_to(habits) and @age < @lifespan {
+    result.is_a_season_after(self, habits, ground)
+  }
+
+  if habits.objection(ground, @position) is not none {
+    return Plant { ..self, age: @age + 1, stress: @stress + 1 }
+  }
 
   gain = percent_of(percent_of(habits.growth, @vigor), @light)
   height = min(@height + gain, percent_of(habits.full_height, @vigor))
-  Plant { ..self, height, crown_radius: crown_radius_at(habits, height), age: @age + 1 }
+  Plant { ..self, height, crown_radius: crown_radius_at(habits, height), age: @age + 1, stress: 0 }
 }
 
-// Returns what this plant dies of, or none if it lives on. Old age comes first, since more light
-// wouldn't have saved it.
-internal fn Plant.fate(self, habits: Species) -> Cause? {
+// Returns what this plant dies of, or none if it lives on. Old age comes first and then the soil,
+// since more light wouldn't have saved it from either.
+internal fn Plant.fate(self, habits: Species, ground: Ground) -> Cause? {
   if @age >= @lifespan { return :old_age }
+  if @stress > habits.endurance {
+    return if habits.objection(ground, @position) == :too_dry { :drought } else { :drowning }
+  }
+
   if 100 - @light > habits.shade_tolerance { return :shade }
   none
 }

@@ -1,4 +1,4 @@
-import ./samples { tree }
+import ./samples { meadow, strips, tree }
 
 const origin = Point { x: 0, y: 0 }
 
@@ -34,9 +34,10 @@ test "a plant never shrinks or outgrows its species" (
   seed: u8,
 ) {
   var rng = random.new(seed)
+  ground = Ground.new(1, 1, [:soil(habits.driest)])
   var plant = sprout(0, 0, habits, origin, edit rng)
   for light in lights {
-    next = Plant { ..plant, light }.grown(habits)
+    next = Plant { ..plant, light }.grown(habits, ground)
     expect plant.height <= next.height <= habits.full_height
     expect plant.crown_radius <= next.crown_radius <= habits.full_crown_radius
     plant = next
@@ -46,5 +47,14 @@ test "a plant never shrinks or outgrows its species" (
 test "a plant that's both too old and too shaded dies of old age" {
   var rng = random.new(1)
   plant = sprout(0, 0, tree(), origin, edit rng)
-  expect Plant { ..plant, age: plant.lifespan, light: 0 }.fate(tree()) == :old_age
+  expect Plant { ..plant, age: plant.lifespan, light: 0 }.fate(tree(), meadow()) == :old_age
+}
+
+test "old age comes before the wrong soil, and the wrong soil before shade" {
+  var rng = random.new(1)
+  (x, cause) = each((0, Cause.drought), (40_000, Cause.drowning))
+  plant = Plant { ..sprout(0, 0, tree(), Point { x, y: 0 }, edit rng), light: 0, stress: 1 }
+  expect Plant { ..plant, age: plant.lifespan }.fate(tree(), strips()) == :old_age
+  expect plant.fate(tree(), strips()) == cause
+  expect plant.fate(Species { ..tree(), endurance: 1 }, strips()) == :shade
 }

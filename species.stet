@@ -7,6 +7,8 @@ pub type Extent = Int where 1 <= it <= 1_000_000
 
 pub type Seasons = Int where it >= 1
 
+pub type Endurance = Int where it >= 0
+
 // The limit is only there to keep a count of seeds exact. Memory runs out long before it.
 pub type SeedRate = F64 where 0.0 <= it <= 1e12
 
@@ -29,6 +31,8 @@ pub data Species {
   // The range of wetness that it can take root in, including both ends.
   driest: Percent = 0,
   wettest: Percent = 100,
+  // The seasons in a row that a standing plant can survive on soil outside that range.
+  endurance: Endurance = 0,
 } where driest <= wettest
 
 // Why a plant can't take root at some point.

@@ -33,6 +33,7 @@ pub type Unsuitable = species.Unsuitable
 
 // Numbers with a range. Check one that comes from outside with `of`, as in `Percent.of(n)`.
 pub type Coordinate = geometry.Coordinate
+pub type Endurance = species.Endurance
 pub type Extent = species.Extent
 pub type Length = geometry.Length
 pub type Percent = ground.Percent
