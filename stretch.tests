@@ -1,38 +1,9 @@
 import random
 import ./geometry { max_length }
+import ./textbook { line_reaches_rectangle }
 
-// The textbook distance from a point to a line, in numbers that can't overflow.
-fn Stretch.plainly_has(self, point: Point) -> Bool {
-  if [@from, @to].any(end => end.squared_distance(point) <= @radius * @radius) { return true }
-  (dx, dy, x, y) = (@to.x - @from.x, @to.y - @from.y, point.x - @from.x, point.y - @from.y)
-  (along, squared_length) = (i128(x * dx + y * dy), i128(dx * dx + dy * dy))
-
-  // This is Pythagoras, with each side multiplied by the line's length.
-  0 < along < squared_length
-    and squared_length * (x * x + y * y) - along * along <= squared_length * (@radius * @radius)
-}
-
-fn side(from: Point, to: Point, point: Point) -> Int {
-  ((to.x - from.x) * (point.y - from.y) - (to.y - from.y) * (point.x - from.x)).sign()
-}
-
-// Two shapes with straight edges meet if one starts inside the other or their edges cross.
-// Otherwise they're nearest at a corner of one of them.
 fn Stretch.plainly_touches(self, target: Rectangle) -> Bool {
-  (low, high) = (target.low, target.high)
-  if low.x <= @from.x <= high.x and low.y <= @from.y <= high.y { return true }
-  corners = [low, Point { x: high.x, y: low.y }, high, Point { x: low.x, y: high.y }]
-  for at, from in corners {
-    to = corners[(at + 1) % 4]
-    edge = Stretch { from, to, radius: @radius }
-    if @plainly_has(from) or edge.plainly_has(@from) or edge.plainly_has(@to) { return true }
-    if side(@from, @to, from) * side(@from, @to, to) < 0
-        and side(from, to, @from) * side(from, to, @to) < 0 {
-      return true
-    }
-  }
-
-  false
+  line_reaches_rectangle(@from, @to, @radius, target.low, target.high)
 }
 
 test "every small stretch touches the rectangles that it plainly should" {

@@ -2,7 +2,8 @@
 // the rules. The model uses none of the package's own arithmetic.
 import math { pi }
 import random
-import thicket { Area, Cell, Ground, Landscape, Plant, Point, Report, Species }
+import thicket { Area, Cause, Cell, Ground, GroundChange, Landscape, Plant, Point, Report, Species }
+import /textbook { line_reaches_rectangle }
 
 // The map is 4 by 3 cells of 2 m.
 const columns = 4
@@ -14,9 +15,45 @@ data Spot { x: Int, y: Int } where -10 <= x <= 90 and -10 <= y <= 70
 
 type Kind = Int where 0 <= it < 3
 type Few = Int where 0 <= it <= 12
-type Step = plant(Kind, Spot) | scatter(Kind, Few) | advance(Few) | clear(Spot, Spot)
+type Shape = circle(Spot, Few) | rectangle(Spot, Spot) | path(List<Spot>, Few)
+
+type Step =
+  | plant(Kind, Spot)
+  | scatter(Kind, Few)
+  | advance(Few)
+  | clear(Shape)
+  | change(Shape, GroundChange)
 
 fn Spot.point(self) -> Point { Point { x: @x * 100, y: @y * 100 } }
+
+fn Shape.area(self) -> Area {
+  match self {
+    :circle(center, radius) => :circle(center.point(), radius * 100)
+    :rectangle(a, b) => :rectangle(a.point(), b.point())
+    :path(spots, radius) => :path(spots.map(spot => spot.point()), radius * 100)
+  }
+}
+
+// Whether an area has any part of the square that starts at `low` and has this many millimeters on
+// a side.
+fn reaches(area: Area, low: Point, size: Int) -> Bool {
+  high = Point { x: low.x + size - 1, y: low.y + size - 1 }
+  match area {
+    :circle(center, radius) => line_reaches_rectangle(center, center, radius, low, high)
+    :rectangle(a, b) => not (max(a.x, b.x) < low.x
+      or min(a.x, b.x) > high.x
+      or max(a.y, b.y) < low.y
+      or min(a.y, b.y) > high.y)
+    :path([only], radius) => line_reaches_rectangle(only, only, radius, low, high)
+    :path(points, radius) => {
+      for at in 1..points.size {
+        if line_reaches_rectangle(points[at - 1], points[at], radius, low, high) { return true }
+      }
+
+      false
+    }
+  }
+}
 
 fn random_species(edit rng: random.Rng) -> Species {
   Species {
@@ -30,11 +67,28 @@ fn random_species(edit rng: random.Rng) -> Species {
     shade_tolerance: rng.between(0, 10) * 10,
     driest: rng.between(0, 4) * 10,
     wettest: rng.between(6, 10) * 10,
+    endurance: rng.below(4),
   }
 }
 
 fn random_cell(edit rng: random.Rng) -> Cell {
   if rng.chance(0.2) { :forbidden } else { :soil(rng.between(0, 10) * 10) }
+}
+
+fn corner_of(at: Int) -> Point {
+  Point { x: at % columns * cell_size, y: at / columns * cell_size }
+}
+
+fn cell_under(cells: [Cell], plant: Plant) -> Cell {
+  cells[plant.position.y / cell_size * columns + plant.position.x / cell_size]
+}
+
+fn changed(cell: Cell, change: GroundChange) -> Cell {
+  match (change, cell) {
+    (:soil(wetness), _) => :soil(wetness)
+    (:shift(amount), :soil(wetness)) => :soil(min(max(wetness + amount, 0), 100))
+    else => :forbidden
+  }
 }
 
 fn suits(cells: [Cell], habits: Species, point: Point) -> Bool {
@@ -68,24 +122,29 @@ fn exact_light(plant: Plant, standing: [Plant]) -> F64 {
   100.0 * 0.25.pow(layers.floor()) * (1.0 - 0.75 * (layers - layers.floor()))
 }
 
-fn a_season_older(plant: Plant, habits: Species) -> Plant {
+fn a_season_older(plant: Plant, habits: Species, cells: [Cell]) -> Plant {
+  if not suits(cells, habits, plant.position) {
+    return Plant { ..plant, age: plant.age + 1, stress: plant.stress + 1 }
+  }
+
   gain = ((habits.growth * plant.vigor).ceil_div(100) * plant.light).ceil_div(100)
   height = min(plant.height + gain, (habits.full_height * plant.vigor).ceil_div(100))
   crown_radius = (habits.full_crown_radius * height).ceil_div(habits.full_height)
-  Plant { ..plant, height, crown_radius, age: plant.age + 1 }
+  Plant { ..plant, height, crown_radius, age: plant.age + 1, stress: 0 }
 }
 
-fn check_season(before: Landscape, report: Report, after: Landscape) {
+fn check_season(before: Landscape, report: Report, after: Landscape, cells: [Cell]) {
   for seedling in report.seedlings {
     habits = before.species[seedling.species]
     expect before.plants.any(parent => {
       parent.species == seedling.species
+        and suits(cells, habits, parent.position)
         and parent.height * 2 >= habits.full_height
         and distance(parent.position, seedling.position) <= F64(habits.seed_range)
     })
   }
 
-  older = before.plants.map(plant => a_season_older(plant, before.species[plant.species]))
+  older = before.plants.map(plant => a_season_older(plant, before.species[plant.species], cells))
   standing = older + report.seedlings
   found = (after.plants + report.deaths.map(death => death.plant)).sorted_by(plant => plant.id)
   expect found.size == standing.size
@@ -100,6 +159,9 @@ fn check_season(before: Landscape, report: Report, after: Landscape) {
     cause = report.deaths.first_where(death => death.plant.id == plant.id)?.cause
     if plant.age >= plant.lifespan {
       expect cause == :old_age and plant.age <= habits.lifespan
+    } else if plant.stress > habits.endurance {
+      expect cell_under(cells, plant) is :soil(wetness)
+        and cause == if wetness > habits.wettest { Cause.drowning } else { Cause.drought }
     } else if 100 - plant.light > habits.shade_tolerance {
       expect cause == :shade
     } else {
@@ -118,12 +180,20 @@ fn check_books(before: Landscape, report: Report, after: Landscape, cells: [Cell
 
   expect after.plants.map(plant => plant.id).is_sorted()
   for plant in report.seedlings {
-    expect plant.age == 0 and suits(cells, after.species[plant.species], plant.position)
+    expect plant.age == 0 and plant.stress == 0
+    expect suits(cells, after.species[plant.species], plant.position)
   }
+
+  for at, cell in cells { expect after.ground.cell_at(corner_of(at)) == cell }
 }
 
 // Takes a step, and returns the seedlings that it added.
-fn take_step(edit land: Landscape, step: Step, cells: [Cell], edit rng: random.Rng) -> List<Plant> {
+fn take_step(
+  edit land: Landscape,
+  step: Step,
+  edit cells: [Cell],
+  edit rng: random.Rng,
+) -> List<Plant> {
   before = land
   match step {
     :plant(kind, spot) => {
@@ -149,36 +219,45 @@ fn take_step(edit land: Landscape, step: Step, cells: [Cell], edit rng: random.R
         last = land
         report = land.advance(edit rng)
         check_books(last, report, land, cells)
-        check_season(last, report, land)
+        check_season(last, report, land, cells)
         seedlings.extend(report.seedlings)
       }
 
       seedlings
     }
-    :clear(a, b) => {
-      report = land.clear(Area.rectangle(a.point(), b.point()))
+    :clear(shape) => {
+      area = shape.area()
+      report = land.clear(area)
       check_books(before, report, land, cells)
-      expect land.plants == before.plants.filter(plant => not is_between(plant, a, b))
-      felled = before.plants.filter(plant => is_between(plant, a, b))
+      expect land.plants == before.plants.filter(plant => not reaches(area, plant.position, 1))
+      felled = before.plants.filter(plant => reaches(area, plant.position, 1))
       expect report.deaths.map(death => death.plant) == felled
       expect report.deaths.all(death => death.cause == :cleared)
+      []
+    }
+    :change(shape, change) => {
+      report = land.change_ground(shape.area(), change)
+      for at, edit cell in cells {
+        if reaches(shape.area(), corner_of(at), cell_size) { cell = changed(cell, change) }
+      }
+
+      check_books(before, report, land, cells)
+      expect land.plants == before.plants.filter(plant => cell_under(cells, plant) != :forbidden)
+      uprooted = before.plants.filter(plant => cell_under(cells, plant) == :forbidden)
+      expect report.deaths.map(death => death.plant) == uprooted
+      expect report.deaths.all(death => death.cause == :uprooted)
       []
     }
   }
 }
 
-fn is_between(plant: Plant, a: Spot, b: Spot) -> Bool {
-  (x, y) = (plant.position.x, plant.position.y)
-  (x - a.x * 100) * (x - b.x * 100) <= 0 and (y - a.y * 100) * (y - b.y * 100) <= 0
-}
-
 fn play(steps: [Step], seed: Int) -> List<Plant> {
   var rng = random.new(seed), ids = Set<Int>()
-  cells = List.filled_by(columns * rows, _ => random_cell(edit rng))
+  var cells = List.filled_by(columns * rows, _ => random_cell(edit rng))
   species = List.filled_by(3, _ => random_species(edit rng))
   var land = Landscape(Ground(columns, cell_size, cells), species)
   for step in steps {
-    for seedling in take_step(edit land, step, cells, edit rng) {
+    for seedling in take_step(edit land, step, edit cells, edit rng) {
       expect not ids.has(seedling.id)
       ids.add(seedling.id)
     }
@@ -194,7 +273,30 @@ test "any run of calls follows the model" (steps: List<Step>, seed: Int) {
 
 test "crowded landscapes follow the model, and a seed repeats its landscape" {
   var steps: List<Step> = [:scatter(0, 12), :scatter(1, 12), :scatter(2, 12)]
-  steps.extend([:advance(12), :clear(Spot { x: 0, y: 0 }, Spot { x: 40, y: 40 }), :advance(12)])
+  steps.extend([
+    :advance(12),
+    :clear(:rectangle(Spot { x: 0, y: 0 }, Spot { x: 40, y: 40 })),
+    :advance(12),
+  ])
+  seed = each(0..20)
+  expect play(steps, seed) == play(steps, seed)
+}
+
+test "crowded landscapes follow the model through a flood, a drought and a road" {
+  everywhere = Shape.rectangle(Spot { x: 0, y: 0 }, Spot { x: 80, y: 60 })
+  road = Shape.path([Spot { x: -10, y: 5 }, Spot { x: 30, y: 15 }, Spot { x: 50, y: 70 }], 2)
+  var steps: List<Step> = [:scatter(0, 12), :scatter(1, 12), :scatter(2, 12), :advance(2)]
+  for amount in [40, -90, 50] {
+    steps.extend([:change(everywhere, :shift(amount)), :advance(2)])
+  }
+
+  steps.extend([
+    :change(road, :forbid),
+    :advance(2),
+    :change(road, :soil(50)),
+    :advance(3),
+    :clear(road),
+  ])
   seed = each(0..20)
   expect play(steps, seed) == play(steps, seed)
 }
