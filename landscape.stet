@@ -9,7 +9,7 @@ import ./light {
   fair_light_ignores_order, fair_light_spares_the_taller, has_fair_light, only_the_overtopped_lose,
   share_light,
 }
-import ./plant { Plant, is_in_id_order, sprout }
+import ./plant { Cause, Plant, is_in_id_order, sprout }
 import ./report {
   Death, Report, counts_balance, dead_plants, roll, roll_ignores_order, roll_of_dead,
 }
@@ -199,12 +199,7 @@ pub fn Landscape.clear(edit self, area: Area) -> ignorable Report uses nothing {
   claim every death in result.deaths { death.cause == :cleared and area.has(death.plant.position) }
   claim dead_plants(result.deaths) == (old @plants).filter(plant => area.has(plant.position))
 
-  felled = @plants.filter(plant => area.has(plant.position))
-  deaths = felled.map(plant => Death { plant, cause: :cleared })
-  @plants.retain(plant => not area.has(plant.position))
-  prove roll_of_dead(deaths) == roll(felled)
-  proof roll_ignores_order(@plants, felled, old @plants)
-  Report { deaths }
+  kill_where(edit @plants, :cleared, plant => area.has(plant.position))
 }
 
 // Changes each cell that an area touches, and uproots the plants whose stems that leaves on
@@ -219,11 +214,27 @@ pub fn Landscape.change_ground(edit self, area: Area, change: GroundChange) -> i
   claim dead_plants(result.deaths) == (old @plants).filter(plant => is_forbidden(plant, @ground))
 
   @ground.change(area, change)
-  uprooted = @plants.filter(plant => is_forbidden(plant, @ground))
-  deaths = uprooted.map(plant => Death { plant, cause: :uprooted })
-  @plants.retain(plant => not is_forbidden(plant, @ground))
-  prove roll_of_dead(deaths) == roll(uprooted)
-  proof roll_ignores_order(@plants, uprooted, old @plants)
+
+  // Skipping the plants keeps it cheap to set a whole map's wetness one cell at a time.
+  if change != :forbid { return Report {} }
+  kill_where(edit @plants, :uprooted, plant => is_forbidden(plant, @ground))
+}
+
+// Asks about each plant only once, since that's slow for a long path.
+fn kill_where(edit plants: List<Plant>, cause: Cause, is_doomed: pure fn(Plant) -> Bool) -> Report {
+  claim result.accounts_for(old plants, plants) and result.seedlings.is_empty()
+  claim plants == (old plants).filter(plant => not is_doomed(plant))
+  claim dead_plants(result.deaths) == (old plants).filter(plant => is_doomed(plant))
+  claim every death in result.deaths { death.cause == cause and is_doomed(death.plant) }
+
+  var survivors = List<Plant>(), deaths = List<Death>()
+  for plant in plants {
+    if is_doomed(plant) { deaths.push(Death { plant, cause }) } else { survivors.push(plant) }
+  }
+
+  prove roll_of_dead(deaths) == roll(dead_plants(deaths))
+  proof roll_ignores_order(survivors, dead_plants(deaths), plants)
+  plants = survivors
   Report { deaths }
 }
 
