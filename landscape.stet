@@ -22,13 +22,18 @@ pub type Landscape {
   // The living plants, in the order that they took root.
   pub readonly plants: List<Plant>,
   next_id: Int,
+  // Until the ground is first changed, a season needn't look at the soil under each plant. On a map
+  // of millions of cells, that would make it about 7% slower.
+  is_ground_changed: Bool = false,
 }
   // Nothing stands off the map or on forbidden ground.
   claim every plant in @plants { @ground.cell_at(plant.position) is some(:soil(_)) }
 
   // Only a change to the ground can leave a plant on the wrong soil, or under stress.
-  claim every method except [change_ground] {
-    if (old self).suits_every_plant() { @suits_every_plant() }
+  claim if not @is_ground_changed {
+    every plant in @plants {
+      is_well_rooted(plant, @species, @ground) and plant.stress == 0
+    }
   }
 
   // Nothing is larger, older or more stressed than its species allows.
@@ -36,7 +41,9 @@ pub type Landscape {
 
   // The map and the species change only as the user asks, since every rule is judged by those.
   claim every method { identical(@species, old @species) }
-  claim every method except [change_ground] { @ground == old @ground }
+  claim every method except [change_ground] {
+    @ground == old @ground and @is_ground_changed == old @is_ground_changed
+  }
 
   // No two living plants share an id, and an id that has been given out is never free again.
   claim is_in_id_order(@plants)
@@ -46,12 +53,6 @@ pub type Landscape {
       if (old self).has_given(id) { @has_given(id) }
     }
   }
-
-spec fn Landscape.suits_every_plant(self) -> Bool {
-  every plant in @plants {
-    is_well_rooted(plant, @species, @ground) and plant.stress == 0
-  }
-}
 
 spec fn Landscape.has_given(self, id: Int) -> Bool { id < @next_id }
 
@@ -78,7 +79,7 @@ spec fn is_seedling(plant: Plant, species: [Species]) -> Bool {
 
 // Makes a bare landscape. From here on, a species is named by its position in this list.
 pub fn Landscape.new(take ground: Ground, take species: List<Species>) -> Landscape uses nothing {
-  claim result.plants.is_empty()
+  claim result.plants.is_empty() and not result.is_ground_changed
   claim result.ground == old ground and identical(result.species, old species)
 
   Landscape { ground, species, plants: [], next_id: 0 }
@@ -162,23 +163,33 @@ pub fn Landscape.advance(edit self, edit rng: random.Rng) -> ignorable Report us
   claim every death in result.deaths { died_naturally(death, @species, @ground) }
   claim every plant in @plants { can_live(plant, @species) }
 
-  // Every plant gets to seed, every seed on suitable ground takes root, and nothing else does.
-  claim last seeds_of(parents, habits, soil, _) returned dropped
-    and parents == old @plants
+  // Just the plants on suitable soil get to seed, and just the seeds on suitable ground take root.
+  claim last seeds_of(parents, habits, _) returned dropped
+    and parents == (old @plants).filter(plant => is_well_rooted(plant, @species, @ground))
     and identical(habits, @species)
-    and soil == @ground
     and are_sprouts_of(result.seedlings, dropped, @species, @ground)
   claim every plant in result.seedlings {
-    seed_of(plant).has_parent_in(old @plants, @species, @ground)
+    seed_of(plant).has_parent_in(
+      (old @plants).filter(parent => is_well_rooted(parent, @species, @ground)),
+      @species,
+    )
   }
 
   // The light is shared among all that stood in this season, including those that it killed.
   claim has_fair_light(@plants + dead_plants(result.deaths))
   claim only_the_overtopped_lose(@plants + dead_plants(result.deaths))
 
-  seeds = seeds_of(@plants, @species, @ground, edit rng)
+  seeds = if @is_ground_changed {
+    seeds_of(@plants.filter(plant => @suits(plant)), @species, edit rng)
+  } else {
+    seeds_of(@plants, @species, edit rng)
+  }
+
   seedlings = @germinate(seeds, edit rng)
-  var standing = @plants.map(plant => plant.grown(@species[plant.species], @ground))
+  var standing = @plants.map(plant => {
+    if @suits(plant) { plant.grown(@species[plant.species]) } else { plant.stressed() }
+  })
+
   standing.extend(seedlings)
   share_light(edit standing)
   prove roll(standing) == roll(@plants) + roll(seedlings)
@@ -187,6 +198,11 @@ pub fn Landscape.advance(edit self, edit rng: random.Rng) -> ignorable Report us
   proof fair_light_spares_the_taller(survivors + dead_plants(deaths))
   @plants = survivors
   Report { seedlings, deaths }
+}
+
+// Whether one of the standing plants is on soil within its range of wetness.
+fn Landscape.suits(self, plant: Plant) -> Bool {
+  not @is_ground_changed or @species[plant.species].objection(@ground, plant.position) is none
 }
 
 // Removes the plants whose stems are in an area. The ground is left as it was, so seed can fill the
@@ -214,6 +230,7 @@ pub fn Landscape.change_ground(edit self, area: Area, change: GroundChange) -> i
   claim dead_plants(result.deaths) == (old @plants).filter(plant => is_forbidden(plant, @ground))
 
   @ground.change(area, change)
+  @is_ground_changed = true
 
   // Skipping the plants keeps it cheap to set a whole map's wetness one cell at a time.
   if change != :forbid { return Report {} }
@@ -275,7 +292,11 @@ spec fn are_sprouts_of(
 
 spec fn is_grown_from(plant: Plant, before: [Plant], species: [Species], ground: Ground) -> Bool {
   plant.species < species.size and any earlier in before {
-    plant.is_a_season_after(earlier, species[plant.species], ground)
+    plant.is_a_season_after(
+      earlier,
+      species[plant.species],
+      is_well_rooted(earlier, species, ground),
+    )
   }
 }
 

@@ -60,13 +60,18 @@ pub spec fn Plant.is_seedling_of(self, habits: Species) -> Bool {
 
 // Whether this is the same plant as `earlier`, with one more season's age, and with growth or else
 // stress, as its soil decides. Its light may be anything.
-pub spec fn Plant.is_a_season_after(self, earlier: Plant, habits: Species, ground: Ground) -> Bool {
+pub spec fn Plant.is_a_season_after(
+  self,
+  earlier: Plant,
+  habits: Species,
+  is_suited: Bool,
+) -> Bool {
   gain = rounded_up(rounded_up(habits.growth * @vigor, 100) * earlier.light, 100)
   (@id, @species, @position) == (earlier.id, earlier.species, earlier.position)
     and (@vigor, @lifespan) == (earlier.vigor, earlier.lifespan)
     and @age == earlier.age + 1
     and @is_true_to(habits)
-    and if habits.can_root(ground, @position) {
+    and if is_suited {
       @stress == 0
         and @height == min(earlier.height + gain, rounded_up(habits.full_height * @vigor, 100))
     } else {
@@ -78,8 +83,8 @@ pub spec fn Plant.is_a_season_after(self, earlier: Plant, habits: Species, groun
 spec fn rounded_up(amount: Int, divisor: Extent) -> Int { (amount + divisor - 1) / divisor }
 
 // A plant never shrinks, and is never larger than its species.
-pub proof fn growth_is_bounded(earlier: Plant, later: Plant, habits: Species, ground: Ground) {
-  require earlier.is_true_to(habits), later.is_a_season_after(earlier, habits, ground)
+pub proof fn growth_is_bounded(earlier: Plant, later: Plant, habits: Species, is_suited: Bool) {
+  require earlier.is_true_to(habits), later.is_a_season_after(earlier, habits, is_suited)
 
   claim earlier.height <= later.height <= habits.full_height
   claim earlier.crown_radius <= later.crown_radius <= habits.full_crown_radius
@@ -108,16 +113,12 @@ internal fn Plant.crown(self) -> Crown {
   Crown { center: @position, radius: @crown_radius, height: @height }
 }
 
-// Returns the plant a season older. It grows in proportion to its light, unless it's on the wrong
-// soil.
-internal fn Plant.grown(self, habits: Species, ground: Ground) -> Plant {
-  claim if @is_true_to(habits) and @age < @lifespan {
-    result.is_a_season_after(self, habits, ground)
-  }
+// Returns the plant after a season on the wrong soil.
+internal fn Plant.stressed(self) -> Plant { Plant { ..self, age: @age + 1, stress: @stress + 1 } }
 
-  if habits.objection(ground, @position) is not none {
-    return Plant { ..self, age: @age + 1, stress: @stress + 1 }
-  }
+// Returns the plant after a season on suitable soil. It grows in proportion to its light.
+internal fn Plant.grown(self, habits: Species) -> Plant {
+  claim if @is_true_to(habits) and @age < @lifespan { result.is_a_season_after(self, habits, true) }
 
   gain = percent_of(percent_of(habits.growth, @vigor), @light)
   height = min(@height + gain, percent_of(habits.full_height, @vigor))

@@ -34,10 +34,9 @@ test "a plant never shrinks or outgrows its species" (
   seed: u8,
 ) {
   var rng = random.new(seed)
-  ground = Ground.new(1, 1, [:soil(habits.driest)])
   var plant = sprout(0, 0, habits, origin, edit rng)
   for light in lights {
-    next = Plant { ..plant, light }.grown(habits, ground)
+    next = Plant { ..plant, light }.grown(habits)
     expect plant.height <= next.height <= habits.full_height
     expect plant.crown_radius <= next.crown_radius <= habits.full_crown_radius
     plant = next

@@ -7,12 +7,10 @@ import ./species { Species }
 
 pub data Seed { species: Size, position: Point }
 
-// Whether one of these plants is of the seed's species, on suitable soil, tall enough to seed and
-// near enough.
-pub spec fn Seed.has_parent_in(self, plants: [Plant], species: [Species], ground: Ground) -> Bool {
+// Whether one of these plants is of the seed's species, tall enough to seed and near enough.
+pub spec fn Seed.has_parent_in(self, plants: [Plant], species: [Species]) -> Bool {
   @species < species.size and any parent in plants {
     parent.species == @species
-      and species[@species].can_root(ground, parent.position)
       and 2 * parent.height >= species[@species].full_height
       and parent.position.squared_distance(@position) <= species[@species].seed_range.power(2)
   }
@@ -22,20 +20,13 @@ pub spec fn seed_of(plant: Plant) -> Seed {
   Seed { species: plant.species, position: plant.position }
 }
 
-// Returns the seeds that these plants drop in one season, wherever they land. A plant on the wrong
-// soil drops none.
-pub fn seeds_of(
-  plants: [Plant],
-  species: [Species],
-  ground: Ground,
-  edit rng: random.Rng,
-) -> List<Seed> {
-  claim every seed in result { seed.has_parent_in(plants, species, ground) }
+// Returns the seeds that these plants drop in one season, wherever they land.
+pub fn seeds_of(plants: [Plant], species: [Species], edit rng: random.Rng) -> List<Seed> {
+  claim every seed in result { seed.has_parent_in(plants, species) }
 
   var seeds = List<Seed>()
   for parent in plants {
     habits = species[parent.species]
-    if habits.objection(ground, parent.position) is not none { continue }
     for _ in 0..seed_count(parent, habits, edit rng) {
       position = landing_point(parent.position, habits.seed_range, edit rng)
       seeds.push(Seed { species: parent.species, position })

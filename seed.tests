@@ -1,6 +1,6 @@
 import ./geometry { max_length }
 import ./plant { sprout }
-import ./samples { meadow, tree }
+import ./samples { tree }
 
 const origin = Point { x: 0, y: 0 }
 
@@ -8,7 +8,7 @@ fn seeds_from(height: Int, light: Int, seeds_per_season: F64, parents: Int) -> L
   var rng = random.new(1)
   habits = Species { ..tree(), seeds_per_season, seed_range: 10_000 }
   parent = Plant { ..sprout(0, 1, habits, origin, edit rng), height, light }
-  seeds_of(List.filled(parents, parent), [tree(), habits], meadow(), edit rng)
+  seeds_of(List.filled(parents, parent), [tree(), habits], edit rng)
 }
 
 test "a plant seeds from half its species' height" {
@@ -30,16 +30,15 @@ test "no seed is left out, however many there are to a parent, and however many 
   expect seeds_from(height: 5_000, light: 100, seeds_per_season: F64(rate), parents).size == 70_000
 }
 
-test "on suitable soil, only a plant's height and light decide how many seeds it drops" (
+test "only a plant's height and light decide how many seeds it drops" (
   plant: Plant,
   habits: Species,
   seed: u8,
 ) {
   var rng = random.new(seed)
-  ground = Ground.new(1, 1, [:soil(habits.driest)])
   for height in [plant.height, habits.full_height.ceil_div(2), habits.full_height] {
     parent = Plant { ..plant, species: 0, position: origin, height }
-    seeds = seeds_of([parent], [Species { ..habits, seeds_per_season: 100.0 }], ground, edit rng)
+    seeds = seeds_of([parent], [Species { ..habits, seeds_per_season: 100.0 }], edit rng)
     expect seeds.size == if 2 * height >= habits.full_height { parent.light } else { 0 }
   }
 }
