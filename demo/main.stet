@@ -1,15 +1,16 @@
-// Grows a wood along a stream, fells part of it, and watches it grow back. It prints a census at
-// each stage, and draws the stages in wood.svg.
+// Grows a wood along a stream, fells part of it, and watches it grow back. Then it lays a road and
+// lets a flood pass. It prints a census at each stage, and draws the stages in wood.svg.
 import io
 import markup
 import random
-import thicket { Area, Cell, Ground, Landscape, Point, Species }
+import thicket { Area, Cell, Death, Ground, Landscape, Point, Species }
 import ./picture
 
 const meter = 1_000
 
 // Birch is quick to reach a gap, and beech can wait in the shade until it takes the gap over. Alder
-// has the banks, and pine has the ridge that's too dry for the others.
+// has the banks, and pine has the ridge that's too dry for the others. Birch can outlast a
+// flood of three years, and beech only one.
 const birch = Species {
   name: "birch",
   growth: 1_000,
@@ -21,6 +22,7 @@ const birch = Species {
   shade_tolerance: 30,
   driest: 35,
   wettest: 75,
+  endurance: 3,
 }
 
 const beech = Species {
@@ -34,6 +36,7 @@ const beech = Species {
   shade_tolerance: 85,
   driest: 42,
   wettest: 65,
+  endurance: 1,
 }
 
 const alder = Species {
@@ -78,14 +81,34 @@ fn valley() -> Ground {
   Ground(columns, 2 * meter, cells) catch e { panic("the valley's size is fixed, but {e}") }
 }
 
-fn run(edit land: Landscape, seasons: Int, edit rng: random.Rng) {
-  for _ in 0..seasons { land.advance(edit rng) }
+// The points are in meters.
+fn path(points: [(Int, Int)], radius: Int) -> Area {
+  :path(points.map(((x, y)) => Point { x: x * meter, y: y * meter }), radius)
+}
+
+// Gives each cell of soil the wetness that it had on an earlier map. An opposite shift wouldn't do,
+// since the banks stopped at 100 and would end up drier than they began.
+fn drain(edit land: Landscape, before: Ground) {
+  for y in 0..before.depth() by 2 * meter {
+    for x in 0..before.width() by 2 * meter {
+      if before.cell_at(Point { x, y }) is some(:soil(wetness)) {
+        land.change_ground(Area.circle(Point { x, y }, 0), :soil(wetness))
+      }
+    }
+  }
+}
+
+// Returns the deaths in those seasons.
+fn run(edit land: Landscape, seasons: Int, edit rng: random.Rng) -> ignorable List<Death> {
+  var deaths = List<Death>()
+  for _ in 0..seasons { deaths.extend(land.advance(edit rng).deaths) }
+  deaths
 }
 
 fn record_stage(title: Str, land: Landscape) -> Html {
   counts = List.filled_by(land.species.size, at => "{land.count(at)} {land.species[at].name}")
   Console.print("{title}: {counts.join(", ")}")
-  picture.panel(title, land)
+  picture.panel(title, land, first_map: valley())
 }
 
 fn main() {
@@ -105,5 +128,27 @@ fn main() {
   run(edit land, 30, edit rng)
   regrown = record_stage("30 years later", land)
 
-  io.save("wood.svg", picture.sheet([young, mature, felled, regrown], land).xml())
+  road = path([(130, -10), (140, 40), (185, 75), (180, 130), (210, 190)], 4 * meter)
+  uprooted = land.change_ground(road, :forbid).deaths
+  paved = record_stage("After a road uproots {uprooted.size}", land)
+
+  before_flood = land.ground
+  land.change_ground(
+    path([(56, 0), (74, 40), (56, 82), (38, 122), (66, 180)], 60 * meter),
+    :shift(20),
+  )
+  run(edit land, 1, edit rng)
+  stressed = land.plants.count(plant => plant.stress > 0)
+  flooded = record_stage("A year into a flood, with {stressed} under stress", land)
+
+  drowned = run(edit land, 2, edit rng).count(death => death.cause == :drowning)
+  drain(edit land, before_flood)
+  run(edit land, 1, edit rng)
+  drained = record_stage("After the flood drowns {drowned} in three years", land)
+
+  run(edit land, 30, edit rng)
+  recovered = record_stage("30 years after the flood", land)
+
+  stages = [young, mature, felled, regrown, paved, flooded, drained, recovered]
+  io.save("wood.svg", picture.sheet(stages, land).xml())
 }

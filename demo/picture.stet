@@ -6,6 +6,9 @@ const unit = 100
 const margin = 40
 const title_height = 200
 
+const road_color = "rgb(105,105,110)"
+const stress_color = "rgb(215,50,40)"
+
 // The color of each species, by its position in the landscape's list.
 const palette: List<(Int, Int, Int)> = [
   (190, 215, 90),
@@ -32,13 +35,19 @@ pub fn sheet(panels: [Html], land: Landscape) -> Html {
     parts.push("<text x='{x + 45}' y='{y + 20}'>{species.name}</text>")
   }
 
+  (key_x, key_y) = (margin + 320 * land.species.size, height - title_height / 3 + 20)
+  parts.push(
+    "<text x='{key_x}' y='{key_y}' fill='{stress_color}'>A red ring marks a plant on the wrong soil.</text>"
+  )
+
   """
     <svg xmlns='http://www.w3.org/2000/svg' viewBox='0 0 {width} {height}' font-family='sans-serif' font-size='60'>
     <rect width='{width}' height='{height}' fill='white'/>{parts}</svg>
     """
 }
 
-pub fn panel(title: Str, land: Landscape) -> Html {
+// Forbidden ground is water if it was on the first map, and otherwise it's a road.
+pub fn panel(title: Str, land: Landscape, first_map: Ground) -> Html {
   var crowns = List<Html>()
   for plant in land.plants.sorted_by(each => each.height) {
     (x, y) = (plant.position.x / unit, plant.position.y / unit)
@@ -47,22 +56,30 @@ pub fn panel(title: Str, land: Landscape) -> Html {
     // Taller plants are brighter, as they would be in the sun.
     brightness = 60 + 40 * plant.height / land.species[plant.species].full_height
     fill = color(plant.species, brightness)
-    crowns.push("<circle cx='{x}' cy='{y}' r='{radius}' fill='{fill}'/>")
+    if plant.stress > 0 {
+      crowns.push(
+        "<circle cx='{x}' cy='{y}' r='{radius}' fill='{fill}' stroke='{stress_color}' stroke-width='6'/>"
+      )
+    } else {
+      crowns.push("<circle cx='{x}' cy='{y}' r='{radius}' fill='{fill}'/>")
+    }
   }
 
   """
-    <text y='-75'>{title}</text>{terrain(land.ground)}
+    <text y='-75'>{title}</text>{terrain(land.ground, first_map)}
     <g stroke='#23351f' stroke-width='2'>{crowns}</g>
     """
 }
 
-fn terrain(ground: Ground) -> List<Html> {
+fn terrain(ground: Ground, first_map: Ground) -> List<Html> {
   size = ground.cell_size / unit
   var squares = List<Html>()
   for row in 0..ground.rows {
     for column in 0..ground.columns {
       corner = Point { x: column * ground.cell_size, y: row * ground.cell_size }
-      fill = cell_color(ground.cell_at(corner) else panic("a cell's corner is on the map"))
+      cell = ground.cell_at(corner) else panic("a cell's corner is on the map")
+      is_road = cell == :forbidden and first_map.cell_at(corner) != :forbidden
+      fill: Text = if is_road { road_color } else { cell_color(cell) }
 
       // Squares overlap a little, so that no seams show between them.
       squares.push("""
