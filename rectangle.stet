@@ -23,3 +23,8 @@ pub fn Rectangle.touches(self, other: Rectangle) -> Bool {
     and @low.y <= other.high.y
     and other.low.y <= @high.y
 }
+
+// Whether it has the point (x / scale, y / scale).
+pub spec fn Rectangle.has_scaled(self, x: Int, y: Int, scale: Int) -> Bool {
+  scale > 0 and @low.x * scale <= x <= @high.x * scale and @low.y * scale <= y <= @high.y * scale
+}
