@@ -1,7 +1,9 @@
 // Lengths and places. They're whole millimeters, so that "equally tall" and "just touching" are
 // exact.
+part proofs/geometry
+
 import ./rectangle { Rectangle }
-import ./stretch { Stretch }
+import ./stretch { Meeting, Stretch, overlap_grows, start_is_in_stretch }
 
 // 500 kilometers. The square of the distance between any two points then fits in an Int.
 pub const max_length = 500_000_000
@@ -35,6 +37,10 @@ pub fn Area.has(self, point: Point) -> Bool {
     result == (is_between(point.x, a.x, b.x) and is_between(point.y, a.y, b.y))
   }
 
+  claim if self is :path(_, _) { result == @overlaps(Rectangle { low: point, high: point }) } by {
+    first_stretch_adds_nothing(self, Rectangle { low: point, high: point })
+  }
+
   match self {
     :circle(center, radius) => center.squared_distance(point) <= radius * radius
     :rectangle(a, b) => {
@@ -50,10 +56,43 @@ pub fn Area.has(self, point: Point) -> Bool {
   }
 }
 
+// Whether an area and a rectangle have any point in common.
+internal spec fn Area.overlaps(self, target: Rectangle) -> Bool {
+  match self {
+    :circle(center, radius) => Stretch { from: center, to: center, radius }.overlaps(target)
+    :rectangle(a, b) => spans_overlap(a.x, b.x, target.low.x, target.high.x)
+      and spans_overlap(a.y, b.y, target.low.y, target.high.y)
+    :path(points, radius) => if points.size == 1 {
+      Stretch { from: points[0], to: points[0], radius }.overlaps(target)
+    } else {
+      any at in 1..points.size {
+        Stretch { from: points[at - 1], to: points[at], radius }.overlaps(target)
+      }
+    }
+  }
+}
+
+spec fn spans_overlap(a: Int, b: Int, low: Int, high: Int) -> Bool {
+  low <= a <= high or is_between(low, a, b) or is_between(high, a, b)
+}
+
 // A part of an area that's simple enough to compare with a rectangle in one step.
 pub type Piece = rectangle(Rectangle) | stretch(Stretch)
 
+pub spec fn Piece.overlaps(self, target: Rectangle) -> Bool {
+  match self {
+    :rectangle(rectangle) => rectangle.touches(target)
+    :stretch(stretch) => stretch.overlaps(target)
+  }
+}
+
+pub spec fn any_overlaps(pieces: [Piece], target: Rectangle) -> Bool {
+  any piece in pieces { piece.overlaps(target) }
+}
+
 pub fn Piece.touches(self, target: Rectangle) -> Bool {
+  claim result == @overlaps(target)
+
   match self {
     :rectangle(rectangle) => rectangle.touches(target)
     :stretch(stretch) => stretch.touches(target)
@@ -62,6 +101,10 @@ pub fn Piece.touches(self, target: Rectangle) -> Bool {
 
 // Returns pieces that together make up the area. They may overlap.
 internal fn Area.pieces(self) -> List<Piece> {
+  claim every target: Rectangle { any_overlaps(result, target) == @overlaps(target) } by {
+    first_stretch_adds_nothing(self, target)
+  }
+
   match self {
     :circle(center, radius) => [:stretch(Stretch { from: center, to: center, radius })]
     :rectangle(a, b) => [:rectangle(Rectangle.between(a, b))]

@@ -1,5 +1,9 @@
 // The map that plants grow on.
-import ./geometry { Area, Length, Piece, Point, max_length }
+part proofs/ground
+
+import ./geometry {
+  Area, Length, Piece, Point, any_overlaps, max_length, near_pieces_suffice, point_is_overlapped,
+}
 import ./rectangle { Rectangle }
 
 pub type Percent = Int where 0 <= it <= 100
@@ -12,7 +16,19 @@ pub type WetnessShift = Int where -100 <= it <= 100
 // `:soil` also replaces forbidden ground, which `:shift` leaves alone.
 pub type GroundChange = forbid | soil(Percent) | shift(WetnessShift)
 
+// The rule for one cell, for claims.
+spec fn GroundChange.turns(self, before: Cell, after: Cell) -> Bool {
+  match (self, before) {
+    (:soil(wetness), _) => after == :soil(wetness)
+    (:shift(amount), :soil(wetness)) =>
+      after is :soil(now) and now == max(0, min(wetness + amount, 100))
+    (:forbid, _) | (:shift(_), :forbidden) => after == :forbidden
+  }
+}
+
 fn GroundChange.applied_to(self, cell: Cell) -> Cell {
+  claim @turns(cell, result)
+
   match self {
     :forbid => :forbidden
     :soil(wetness) => :soil(wetness)
@@ -100,8 +116,50 @@ pub fn Ground.cell_at(self, point: Point) -> Cell? {
   @cells[point.y / @cell_size * @columns + point.x / @cell_size]
 }
 
+// Whether this is an earlier map with a change made once to each cell that an area touches, and to
+// no other. It's stated for every point, as a user would read the map.
+pub spec fn Ground.is_changed_from(self, before: Ground, area: Area, change: GroundChange) -> Bool {
+  @has_shape_of(before) and every point: Point { @is_changed_at(point, before, area, change) }
+}
+
+spec fn Ground.is_changed_at(
+  self,
+  point: Point,
+  before: Ground,
+  area: Area,
+  change: GroundChange,
+) -> Bool {
+  match (before.cell_at(point), @cell_at(point)) {
+    (some(was), some(now)) => if area.overlaps(before.square_under(point)) {
+      change.turns(was, now)
+    } else {
+      now == was
+    }
+    (none, none) => true
+    else => false
+  }
+}
+
+spec fn Ground.has_shape_of(self, other: Ground) -> Bool {
+  (@columns, @rows, @cell_size) == (other.columns, other.rows, other.cell_size)
+}
+
+// A cell is the square from its first millimeter to its last.
+spec fn Ground.square_under(self, point: Point) -> Rectangle {
+  require 0 <= point.x < @width(), 0 <= point.y < @depth()
+
+  low = Point { x: point.x - point.x % @cell_size, y: point.y - point.y % @cell_size }
+  Rectangle { low, high: Point { x: low.x + @cell_size - 1, y: low.y + @cell_size - 1 } }
+}
+
 // Changes each cell that an area touches, just once.
 internal fn Ground.change(edit self, area: Area, change: GroundChange) {
+  claim @is_changed_from(old self, area, change) by {
+    prove every point: Point { @is_changed_at(point, old self, area, change) } by {
+      cell_under_point(old self, point)
+    }
+  }
+
   whole_map = Block { left: 0, right: @columns, top: 0, bottom: @rows }
   @change_block(whole_map, area.pieces(), change)
 }
@@ -117,26 +175,60 @@ const small_block = 32
 // compared with the parts of a path that come near it, and no cell is reached twice.
 fn Ground.change_block(edit self, block: Block, pieces: [Piece], change: GroundChange) {
   require block.right <= @columns, block.bottom <= @rows
+  decreases (block.right - block.left) + (block.bottom - block.top)
+  claim terminates
+  claim @has_shape_of(old self)
+  claim every at, cell in old @cells {
+    @cells[at]
+      == if block.has(at, @columns) and any_overlaps(pieces, (old self).square_at(at)) {
+        change.applied_to(cell)
+      } else {
+        cell
+      }
+  }
 
   Block { left, right, top, bottom } = block
   outline = @outline(block)
   near = pieces.filter(piece => piece.touches(outline))
+  prove every at in 0..@cells.size {
+    if block.has(at, @columns) {
+      any_overlaps(near, @square_at(at)) == any_overlaps(pieces, @square_at(at))
+    }
+  } by {
+    square_is_in_outline(self, block, at)
+    near_pieces_suffice(pieces, near, @square_at(at), outline)
+  }
+
   if near.is_empty() { return }
 
   if (right - left) * (bottom - top) <= small_block {
-    for row in top..bottom {
-      for column in left..right {
-        square = @outline(Block { left: column, right: column + 1, top: row, bottom: row + 1 })
-        if near.any(piece => piece.touches(square)) {
-          at = row * @columns + column
-          @cells[at] = change.applied_to(@cells[at])
-        }
-      }
-    }
+    @change_cells(block, near, change)
   } else {
     (first, second) = block.halves()
+
+    // allow(deep-input): each level halves the block
     @change_block(first, near, change)
     @change_block(second, near, change)
+  }
+}
+
+fn Ground.change_cells(edit self, block: Block, pieces: [Piece], change: GroundChange) {
+  require block.right <= @columns, block.bottom <= @rows
+  claim @is_done_before(block.bottom, 0, old self, block, pieces, change)
+
+  for row in block.top..block.bottom {
+    invariant @is_done_before(row, 0, old self, block, pieces, change)
+
+    for column in block.left..block.right {
+      invariant @is_done_before(row, column, old self, block, pieces, change)
+
+      square = @outline(Block { left: column, right: column + 1, top: row, bottom: row + 1 })
+      proof index_splits(row, column, @columns)
+      if pieces.any(piece => piece.touches(square)) {
+        at = row * @columns + column
+        @cells[at] = change.applied_to(@cells[at])
+      }
+    }
   }
 }
 

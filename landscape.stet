@@ -4,7 +4,7 @@
 // the same calls with the same generator give the same landscape.
 import random
 import ./geometry { Area, Point }
-import ./ground { Ground, GroundChange }
+import ./ground { Ground, GroundChange, forbidding_leaves_no_soil }
 import ./light {
   fair_light_ignores_order, fair_light_spares_the_taller, has_fair_light, only_the_overtopped_lose,
   share_light,
@@ -225,9 +225,21 @@ pub fn Landscape.change_ground(edit self, area: Area, change: GroundChange) -> i
   claim result.accounts_for(old @plants, @plants) and result.seedlings.is_empty()
   claim every kind: Size { @is_balanced(old self, result, kind) }
 
+  claim @ground.is_changed_from(old @ground, area, change)
   claim @plants == (old @plants).filter(plant => not is_forbidden(plant, @ground))
   claim every death in result.deaths { death.cause == :uprooted }
   claim dead_plants(result.deaths) == (old @plants).filter(plant => is_forbidden(plant, @ground))
+
+  // No plant is left standing in the road.
+  claim if change == :forbid {
+    every plant in @plants { not area.has(plant.position) }
+  } by {
+    prove every plant in @plants { not area.has(plant.position) } by {
+      if area.has(plant.position) {
+        forbidding_leaves_no_soil(old @ground, @ground, area, plant.position)
+      }
+    }
+  }
 
   @ground.change(area, change)
   @is_ground_changed = true

@@ -24,6 +24,10 @@ pub fn Rectangle.touches(self, other: Rectangle) -> Bool {
     and other.low.y <= @high.y
 }
 
+pub spec fn Rectangle.has(self, point: Point) -> Bool {
+  @low.x <= point.x <= @high.x and @low.y <= point.y <= @high.y
+}
+
 // Whether it has the point (x / scale, y / scale).
 pub spec fn Rectangle.has_scaled(self, x: Int, y: Int, scale: Int) -> Bool {
   scale > 0 and @low.x * scale <= x <= @high.x * scale and @low.y * scale <= y <= @high.y * scale

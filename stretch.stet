@@ -24,14 +24,16 @@ pub spec fn Stretch.meets(self, target: Rectangle, meeting: Meeting) -> Bool {
     and (x - line_x).power(2) + (y - line_y).power(2) <= (@radius * scale).power(2)
 }
 
+pub spec fn Stretch.overlaps(self, target: Rectangle) -> Bool {
+  any meeting: Meeting { @meets(target, meeting) }
+}
+
 // Whether they have any point in common, even one that's between whole millimeters.
 //
 // The line comes nearest to the rectangle at one of its ends or else in between, where it's as near
 // as it would be if it had no ends.
 pub fn Stretch.touches(self, target: Rectangle) -> Bool {
-  claim result == any meeting: Meeting { @meets(target, meeting) } by {
-    three_tests_decide(self, target)
-  }
+  claim result == @overlaps(target) by { three_tests_decide(self, target) }
 
   @is_in_line_with(target)
     and not falls_short(@from, @to, @radius, target)

@@ -391,3 +391,27 @@ proof fn is_no_nearer(near: Int, value: Int, scale: Int) {
 proof fn pythagoras(line: Vector, a: Vector, b: Vector) {
   claim dot(a, b) * dot(line, line) == dot(a, line) * dot(b, line) + cross(line, a) * cross(line, b)
 }
+
+pub proof fn overlap_grows(stretch: Stretch, inner: Rectangle, outer: Rectangle) {
+  require outer.has(inner.low), outer.has(inner.high)
+  claim if stretch.overlaps(inner) { stretch.overlaps(outer) }
+
+  prove every meeting: Meeting {
+    if stretch.meets(inner, meeting) { stretch.meets(outer, meeting) }
+  } by {
+    mul_monotonic(outer.low.x, inner.low.x, meeting.scale)
+    mul_monotonic(outer.low.y, inner.low.y, meeting.scale)
+    mul_monotonic(inner.high.x, outer.high.x, meeting.scale)
+    mul_monotonic(inner.high.y, outer.high.y, meeting.scale)
+  }
+}
+
+pub proof fn start_is_in_stretch(stretch: Stretch, target: Rectangle) {
+  spec start = Stretch { ..stretch, to: stretch.from }
+
+  claim if start.overlaps(target) { stretch.overlaps(target) }
+
+  prove every meeting: Meeting {
+    if start.meets(target, meeting) { stretch.meets(target, Meeting { ..meeting, along: 0 }) }
+  }
+}

@@ -1,0 +1,63 @@
+// Why an area's pieces can stand in for it.
+part of geometry
+
+proof fn first_stretch_adds_nothing(area: Area, target: Rectangle) {
+  claim if area is :path(points, radius) {
+    area.overlaps(target)
+      == any at in 0..points.size { stretch_to(at, points, radius).overlaps(target) }
+  }
+
+  if area is :path(points, radius) and points.size >= 2 {
+    start_is_in_stretch(Stretch { from: points[0], to: points[1], radius }, target)
+    prove every at in 1..points.size {
+      stretch_to(at, points, radius) == Stretch { from: points[at - 1], to: points[at], radius }
+    }
+  }
+}
+
+// The pieces that miss a rectangle miss all that's inside it.
+pub proof fn near_pieces_suffice(
+  pieces: [Piece],
+  near: [Piece],
+  inner: Rectangle,
+  outer: Rectangle,
+) {
+  require outer.has(inner.low), outer.has(inner.high)
+  require near == pieces.filter(piece => piece.overlaps(outer))
+  claim any_overlaps(near, inner) == any_overlaps(pieces, inner)
+
+  prove every piece in pieces {
+    if piece.overlaps(inner) { piece.overlaps(outer) }
+  } by {
+    if piece is :stretch(stretch) { overlap_grows(stretch, inner, outer) }
+  }
+}
+
+// An area overlaps every rectangle around one of its points.
+pub proof fn point_is_overlapped(area: Area, point: Point, target: Rectangle) {
+  require area.has(point), target.has(point)
+  claim area.overlaps(target)
+
+  match area {
+    :circle(center, radius) => {
+      prove Stretch { from: center, to: center, radius }.meets(target, Meeting {
+        x: point.x,
+        y: point.y,
+        along: 0,
+        scale: 1,
+      })
+    }
+    :rectangle(_, _) => {}
+    :path(points, radius) => {
+      first_stretch_adds_nothing(area, Rectangle.at(point))
+      first_stretch_adds_nothing(area, target)
+      prove every at in 0..points.size {
+        if stretch_to(at, points, radius).overlaps(Rectangle.at(point)) {
+          stretch_to(at, points, radius).overlaps(target)
+        }
+      } by {
+        overlap_grows(stretch_to(at, points, radius), Rectangle.at(point), target)
+      }
+    }
+  }
+}

@@ -1,0 +1,68 @@
+// What's needed to prove that the search in `Ground.change` reaches each touched cell just once.
+part of ground
+
+spec fn Block.has(self, at: Int, columns: Int) -> Bool {
+  columns >= 1 and @left <= at % columns < @right and @top <= at / columns < @bottom
+}
+
+spec fn Ground.square_at(self, at: Int) -> Rectangle {
+  require 0 <= at < @cells.size
+
+  (column, row) = (at % @columns, at / @columns)
+  @outline(Block { left: column, right: column + 1, top: row, bottom: row + 1 })
+}
+
+// Whether a change has been made to the part of a block that comes before a cell, and nowhere else.
+spec fn Ground.is_done_before(
+  self,
+  row: Int,
+  column: Int,
+  before: Ground,
+  block: Block,
+  pieces: [Piece],
+  change: GroundChange,
+) -> Bool {
+  @has_shape_of(before) and @cells.size == before.cells.size and every at, cell in before.cells {
+    is_done = block.has(at, @columns)
+      and (at / @columns < row or (at / @columns == row and at % @columns < column))
+    @cells[at]
+      == if is_done and any_overlaps(pieces, before.square_at(at)) {
+        change.applied_to(cell)
+      } else {
+        cell
+      }
+  }
+}
+
+proof fn square_is_in_outline(ground: Ground, block: Block, at: Int) {
+  require block.right <= ground.columns, block.bottom <= ground.rows
+  require 0 <= at < ground.cells.size, block.has(at, ground.columns)
+  claim ground.outline(block).has(ground.square_at(at).low)
+    and ground.outline(block).has(ground.square_at(at).high)
+}
+
+proof fn cell_under_point(ground: Ground, point: Point) {
+  spec at = point.y / ground.cell_size * ground.columns + point.x / ground.cell_size
+
+  claim if 0 <= point.x < ground.width() and 0 <= point.y < ground.depth() {
+    0 <= at < ground.cells.size
+      and at / ground.columns < ground.rows
+      and ground.square_at(at) == ground.square_under(point)
+  }
+
+  if 0 <= point.x < ground.width() and 0 <= point.y < ground.depth() {
+    index_splits(point.y / ground.cell_size, point.x / ground.cell_size, ground.columns)
+  }
+}
+
+// Forbidding an area leaves no soil anywhere in it.
+pub proof fn forbidding_leaves_no_soil(before: Ground, after: Ground, area: Area, point: Point) {
+  require after.is_changed_from(before, area, :forbid), area.has(point)
+  claim after.cell_at(point) is not some(:soil(_))
+
+  prove after.is_changed_at(point, before, area, :forbid)
+
+  if before.cell_at(point) is not none {
+    point_is_overlapped(area, point, before.square_under(point))
+  }
+}
