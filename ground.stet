@@ -154,11 +154,7 @@ spec fn Ground.square_under(self, point: Point) -> Rectangle {
 
 // Changes each cell that an area touches, just once.
 internal fn Ground.change(edit self, area: Area, change: GroundChange) {
-  claim @is_changed_from(old self, area, change) by {
-    prove every point: Point { @is_changed_at(point, old self, area, change) } by {
-      cell_under_point(old self, point)
-    }
-  }
+  claim @is_changed_from(old self, area, change)
 
   whole_map = Block { left: 0, right: @columns, top: 0, bottom: @rows }
   @change_block(whole_map, area.pieces(), change)
@@ -195,7 +191,6 @@ fn Ground.change_block(edit self, block: Block, pieces: [Piece], change: GroundC
       any_overlaps(near, @square_at(at)) == any_overlaps(pieces, @square_at(at))
     }
   } by {
-    square_is_in_outline(self, block, at)
     near_pieces_suffice(pieces, near, @square_at(at), outline)
   }
 
@@ -217,13 +212,10 @@ fn Ground.change_cells(edit self, block: Block, pieces: [Piece], change: GroundC
   claim @is_done_before(block.bottom, 0, old self, block, pieces, change)
 
   for row in block.top..block.bottom {
-    invariant @is_done_before(row, 0, old self, block, pieces, change)
-
     for column in block.left..block.right {
       invariant @is_done_before(row, column, old self, block, pieces, change)
 
       square = @outline(Block { left: column, right: column + 1, top: row, bottom: row + 1 })
-      proof index_splits(row, column, @columns)
       if pieces.any(piece => piece.touches(square)) {
         at = row * @columns + column
         @cells[at] = change.applied_to(@cells[at])

@@ -209,7 +209,10 @@ fn Landscape.suits(self, plant: Plant) -> Bool {
 // area again.
 pub fn Landscape.clear(edit self, area: Area) -> ignorable Report uses nothing {
   claim result.accounts_for(old @plants, @plants) and result.seedlings.is_empty()
-  claim every kind: Size { @is_balanced(old self, result, kind) }
+  claim every kind: Size { @is_balanced(old self, result, kind) } by {
+    // Every plant is accounted for, so the counts follow.
+    counts_balance(result, old @plants, @plants, kind)
+  }
 
   claim @plants == (old @plants).filter(plant => not area.has(plant.position))
   claim every death in result.deaths { death.cause == :cleared and area.has(death.plant.position) }
@@ -223,7 +226,10 @@ pub fn Landscape.clear(edit self, area: Area) -> ignorable Report uses nothing {
 pub fn Landscape.change_ground(edit self, area: Area, change: GroundChange) -> ignorable Report
     uses nothing {
   claim result.accounts_for(old @plants, @plants) and result.seedlings.is_empty()
-  claim every kind: Size { @is_balanced(old self, result, kind) }
+  claim every kind: Size { @is_balanced(old self, result, kind) } by {
+    // Every plant is accounted for, so the counts follow.
+    counts_balance(result, old @plants, @plants, kind)
+  }
 
   claim @ground.is_changed_from(old @ground, area, change)
   claim @plants == (old @plants).filter(plant => not is_forbidden(plant, @ground))

@@ -9,9 +9,6 @@ proof fn first_stretch_adds_nothing(area: Area, target: Rectangle) {
 
   if area is :path(points, radius) and points.size >= 2 {
     start_is_in_stretch(Stretch { from: points[0], to: points[1], radius }, target)
-    prove every at in 1..points.size {
-      stretch_to(at, points, radius) == Stretch { from: points[at - 1], to: points[at], radius }
-    }
   }
 }
 
@@ -25,12 +22,6 @@ pub proof fn near_pieces_suffice(
   require outer.has(inner.low), outer.has(inner.high)
   require near == pieces.filter(piece => piece.overlaps(outer))
   claim any_overlaps(near, inner) == any_overlaps(pieces, inner)
-
-  prove every piece in pieces {
-    if piece.overlaps(inner) { piece.overlaps(outer) }
-  } by {
-    if piece is :stretch(stretch) { overlap_grows(stretch, inner, outer) }
-  }
 }
 
 // An area overlaps every rectangle around one of its points.
@@ -48,16 +39,6 @@ pub proof fn point_is_overlapped(area: Area, point: Point, target: Rectangle) {
       })
     }
     :rectangle(_, _) => {}
-    :path(points, radius) => {
-      first_stretch_adds_nothing(area, Rectangle.at(point))
-      first_stretch_adds_nothing(area, target)
-      prove every at in 0..points.size {
-        if stretch_to(at, points, radius).overlaps(Rectangle.at(point)) {
-          stretch_to(at, points, radius).overlaps(target)
-        }
-      } by {
-        overlap_grows(stretch_to(at, points, radius), Rectangle.at(point), target)
-      }
-    }
+    :path(_, _) => first_stretch_adds_nothing(area, target)
   }
 }

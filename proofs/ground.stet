@@ -34,33 +34,10 @@ spec fn Ground.is_done_before(
   }
 }
 
-proof fn square_is_in_outline(ground: Ground, block: Block, at: Int) {
-  require block.right <= ground.columns, block.bottom <= ground.rows
-  require 0 <= at < ground.cells.size, block.has(at, ground.columns)
-  claim ground.outline(block).has(ground.square_at(at).low)
-    and ground.outline(block).has(ground.square_at(at).high)
-}
-
-proof fn cell_under_point(ground: Ground, point: Point) {
-  spec at = point.y / ground.cell_size * ground.columns + point.x / ground.cell_size
-
-  claim if 0 <= point.x < ground.width() and 0 <= point.y < ground.depth() {
-    0 <= at < ground.cells.size
-      and at / ground.columns < ground.rows
-      and ground.square_at(at) == ground.square_under(point)
-  }
-
-  if 0 <= point.x < ground.width() and 0 <= point.y < ground.depth() {
-    index_splits(point.y / ground.cell_size, point.x / ground.cell_size, ground.columns)
-  }
-}
-
 // Forbidding an area leaves no soil anywhere in it.
 pub proof fn forbidding_leaves_no_soil(before: Ground, after: Ground, area: Area, point: Point) {
   require after.is_changed_from(before, area, :forbid), area.has(point)
   claim after.cell_at(point) is not some(:soil(_))
-
-  prove after.is_changed_at(point, before, area, :forbid)
 
   if before.cell_at(point) is not none {
     point_is_overlapped(area, point, before.square_under(point))

@@ -51,6 +51,8 @@ proof fn three_tests_decide(stretch: Stretch, target: Rectangle) {
     spec backward = Meeting { ..meeting, along: meeting.scale - meeting.along }
     meeting_is_in_line(stretch, target, meeting)
     meeting_is_not_short(stretch, target, meeting)
+
+    // The far end is the start of the same stretch, run backward.
     prove stretch.reversed().meets(target, backward)
     meeting_is_not_short(stretch.reversed(), target, backward)
   }
@@ -121,7 +123,6 @@ proof fn short_step_has_small_offset(
   product_grows(gap * scale, gap * scale, cross(line, rest).abs(), cross(line, rest).abs())
   mul_monotonic(dot(rest, rest), (radius * scale).power(2), dot(line, line))
   prove gap * gap * (scale * scale) <= radius * radius * dot(line, line) * (scale * scale)
-  scaling_keeps_order(gap * gap, radius * radius * dot(line, line), scale * scale)
 }
 
 proof fn meeting_is_not_short(stretch: Stretch, target: Rectangle, meeting: Meeting) {
@@ -136,8 +137,6 @@ proof fn meeting_is_not_short(stretch: Stretch, target: Rectangle, meeting: Meet
   meeting_as_steps(stretch, target, meeting)
   if dot(near, line) <= 0 {
     nothing_is_nearer(target, stretch.from, x, y, scale)
-    mul_monotonic(dot(near, line), 0, along)
-    prove dot(near, rest) == dot(near, whole) - dot(near, line) * along
     longer_step_is_within(near, rest, stretch.radius, scale)
   }
 }
@@ -149,9 +148,7 @@ proof fn longer_step_is_within(near: Vector, rest: Vector, radius: Int, scale: I
 
   beyond = rest_of(rest, near, scale)
   prove dot(beyond, beyond) >= 0
-  mul_monotonic(dot(near, near) * scale, dot(near, rest), scale)
   prove dot(near, near) * (scale * scale) <= dot(rest, rest)
-  scaling_keeps_order(dot(near, near), radius * radius, scale * scale)
 }
 
 // If the line gets nearer to the rectangle as it leaves each end, it meets it beside the point that
@@ -216,26 +213,13 @@ proof fn meets_beside(stretch: Stretch, target: Rectangle, x: Int, y: Int, scale
   claim any meeting: Meeting { stretch.meets(target, meeting) }
 
   (line, whole) = (step(stretch.from, stretch.to), scaled_step(stretch.from, x, y, scale))
+
+  // The point is past the start in both directions, so it's between the ends.
   is_past_the_start(stretch, target, x, y, scale)
-  reversing_negates_offsets(stretch, target, x, y, scale)
   is_past_the_start(stretch.reversed(), target, x, y, scale)
   prove dot(whole, line) < dot(line, line) * scale
   in_line_by_offset(stretch, target)
   foot_is_a_meeting(stretch, target, x, y, scale, stretch.smallest_offset(target))
-}
-
-proof fn reversing_negates_offsets(
-  stretch: Stretch,
-  target: Rectangle,
-  x: Int,
-  y: Int,
-  scale: Int,
-) {
-  claim stretch.reversed().offset_of(x, y, scale) == -stretch.offset_of(x, y, scale)
-  claim stretch.reversed().smallest_offset(target) == -stretch.smallest_offset(target)
-
-  corners_are_extremes(stretch, target)
-  corners_are_extremes(stretch.reversed(), target)
 }
 
 proof fn is_past_the_start(stretch: Stretch, target: Rectangle, x: Int, y: Int, scale: Int) {
@@ -267,33 +251,12 @@ proof fn less_aside_is_farther_on(
   require 0 <= offset <= cross(line, near) or cross(line, near) <= offset <= 0
   claim dot(whole, line) > 0
 
-  pythagoras(line, near, near)
   pythagoras(line, near, whole)
-  mul_monotonic(dot(near, near) * scale, dot(near, whole), dot(line, line))
   multiply_both_sides(
     dot(near, near) * dot(line, line),
     dot(near, line) * dot(near, line) + cross(line, near) * cross(line, near),
     scale,
   )
-  ahead_in_numbers(
-    dot(near, line),
-    cross(line, near),
-    dot(whole, line),
-    cross(line, whole),
-    offset,
-    scale,
-  )
-}
-
-proof fn ahead_in_numbers(ahead: Int, aside: Int, on: Int, off: Int, offset: Int, scale: Int) {
-  require scale > 0, ahead > 0, off == offset * scale, 0 <= offset <= aside or aside <= offset <= 0
-  require (ahead * ahead + aside * aside) * scale <= ahead * on + aside * off
-  claim on > 0
-
-  prove aside * offset <= aside * aside
-
-  mul_monotonic(aside * offset, aside * aside, scale)
-  prove ahead * ahead * scale > 0
 }
 
 // The foot of the perpendicular from a point is the nearest that the line comes to it.
@@ -318,13 +281,6 @@ proof fn foot_is_a_meeting(
   meeting = Meeting { x: x * size, y: y * size, along: dot(whole, line), scale: scale * size }
   rest =
     rest_of(scaled_step(stretch.from, meeting.x, meeting.y, meeting.scale), line, meeting.along)
-  prove size > 0
-  mul_monotonic(target.low.x * scale, x, size)
-  mul_monotonic(x, target.high.x * scale, size)
-  mul_monotonic(target.low.y * scale, y, size)
-  mul_monotonic(y, target.high.y * scale, size)
-  prove target.has_scaled(meeting.x, meeting.y, meeting.scale)
-  prove rest.x == -line.y * cross(line, whole) and rest.y == line.x * cross(line, whole)
   square_step_is_within(line, rest, cross(line, whole), offset, stretch.radius, scale)
   meeting_as_steps(stretch, target, meeting)
 }
@@ -364,9 +320,6 @@ proof fn multiple_is_between(factor: Int, low: Int, high: Int, value: Int, scale
   claim min(factor * low, factor * high) * scale
     <= factor * value
     <= max(factor * low, factor * high) * scale
-
-  mul_monotonic(low * scale, value, factor.abs())
-  mul_monotonic(value, high * scale, factor.abs())
 }
 
 // Seen from any point, the whole of a rectangle is at or beyond its nearest point.
@@ -395,15 +348,6 @@ proof fn pythagoras(line: Vector, a: Vector, b: Vector) {
 pub proof fn overlap_grows(stretch: Stretch, inner: Rectangle, outer: Rectangle) {
   require outer.has(inner.low), outer.has(inner.high)
   claim if stretch.overlaps(inner) { stretch.overlaps(outer) }
-
-  prove every meeting: Meeting {
-    if stretch.meets(inner, meeting) { stretch.meets(outer, meeting) }
-  } by {
-    mul_monotonic(outer.low.x, inner.low.x, meeting.scale)
-    mul_monotonic(outer.low.y, inner.low.y, meeting.scale)
-    mul_monotonic(inner.high.x, outer.high.x, meeting.scale)
-    mul_monotonic(inner.high.y, outer.high.y, meeting.scale)
-  }
 }
 
 pub proof fn start_is_in_stretch(stretch: Stretch, target: Rectangle) {
