@@ -39,7 +39,7 @@ fn main() {
 }
 ```
 
-demo/main.stet grows four species along a stream, fells part of the wood, and draws it growing back in wood.svg. Build and run it with `stet build demo/main.stet -o tmp/demo && tmp/demo`.
+demo/main.stet grows four species along a stream, fells part of the wood, lays a road and lets a flood pass. It draws each stage in wood.svg. Build and run it with `stet build demo/main.stet -o tmp/demo && tmp/demo`.
 
 ## Calls
 | Call | What it does |
@@ -49,19 +49,59 @@ demo/main.stet grows four species along a stream, fells part of the wood, and dr
 | `scatter(species, seed_count, edit rng)` | Drops seeds all over the map. Those on suitable ground take root. |
 | `plant(species, position, edit rng)` | Plants one seedling and returns it, or fails with `:off_map`, `:forbidden`, `:too_dry` or `:too_wet`. |
 | `advance(edit rng)` | Runs one season. |
-| `clear(area)` | Removes the plants whose stems are in a circle or a rectangle, including its edge. The ground is left as it was, so the area can grow back. |
-| `plants` | The living plants, each with its `id`, `species`, `position`, `height`, `crown_radius`, `age` and `light`. |
+| `clear(area)` | Removes the plants whose stems are in an area. The ground is left as it was, so the area can grow back. |
+| `change_ground(area, change)` | Forbids the cells that an area touches, makes them soil, or shifts their wetness. |
+| `ground` | The map as it is now. `ground.cell_at(point)` reads a cell. |
+| `plants` | The living plants, each with its `id`, `species`, `position`, `height`, `crown_radius`, `age`, `light` and `stress`. |
 | `count(species)` | The number of living plants of a species. |
 
-`scatter`, `advance` and `clear` return a Report. It lists the `seedlings` and the `deaths`, and has `seedling_count(species)` and `death_count(species)`. Each death has the plant and its cause, which is `:old_age`, `:shade` or `:cleared`. The landscape keeps no history, so keep the reports if you want one.
+`scatter`, `advance`, `clear` and `change_ground` return a Report. It lists the `seedlings` and the `deaths`, and has `seedling_count(species)` and `death_count(species)`. Each death has the plant and its cause, which is `:old_age`, `:drought`, `:drowning`, `:shade`, `:cleared` or `:uprooted`. The landscape keeps no history, so keep the reports if you want one.
+
+## Areas
+An area includes its edge, may reach off the map, and is exact at any size.
+- `Area.circle(center, radius)`.
+- `Area.rectangle(corner, opposite)`, by any two opposite corners.
+- `Area.path(points, radius)` holds everything within that radius of the straight lines between successive points. One point makes a circle, and none holds nothing.
 
 ## A season
-1. **Seed.** Each plant that has half its species' full height drops seeds, in proportion to its light. Most land near it, and none beyond `seed_range`. Those on soil from `driest` to `wettest` take root.
-2. **Growth.** Each plant gains height in proportion to its light, and its crown widens in step.
+1. **Seed.** Each plant on suitable soil that has half its species' full height drops seeds, in proportion to its light. Most land near it, and none beyond `seed_range`. Those on soil from `driest` to `wettest` take root.
+2. **Growth.** Each plant on suitable soil gains height in proportion to its light, and its crown widens in step.
 3. **Shade.** Where two crowns overlap, the shorter plant is shaded. If they're equally tall, each is shaded on half of the overlap. A crown stops three quarters of the light.
-4. **Thinning.** A plant dies if it has reached its lifespan, or lost more of its light than its `shade_tolerance`.
+4. **Thinning.** A plant dies if it has reached its lifespan, spent more seasons in a row on the wrong soil than its `endurance`, or lost more of its light than its `shade_tolerance`. The first of those that applies is the cause.
 
 So a tolerance below 75 needs a gap to grow in, 75 can wait under one layer of crowns, and 94 can wait under two. A species that dies out stays out, unless you scatter more.
+
+## Changing the ground
+```stet
+// Lay a road that's 4 m wide, with a bend in it.
+bends: List<Point> = [
+  Point { x: 0, y: 10_000 },
+  Point { x: 30_000, y: 20_000 },
+  Point { x: 90_000, y: 20_000 },
+]
+uprooted = land.change_ground(Area.path(bends, 2_000), :forbid).deaths
+
+// Flood a hollow for two seasons. Birch outlasts that if it's given `endurance: 2`.
+hollow = Area.circle(Point { x: 25_000, y: 75_000 }, 10_000)
+land.change_ground(hollow, :shift(50))
+for _ in 0..2 { land.advance(edit rng) }
+land.change_ground(hollow, :shift(-50))
+```
+
+| Change | What it does to a cell |
+|-|-|
+| `:forbid` | Forbids it. A plant whose stem is on it dies in that call, as `:uprooted`. |
+| `:soil(wetness)` | Makes it soil of that wetness, even if it was forbidden. |
+| `:shift(amount)` | Adds from -100 to 100 to its wetness, stopping at 0 and 100. A forbidden cell stays forbidden. |
+
+The change applies to each cell that the area touches, whole and just once. For this, a cell is the square from its first millimeter to its last, edges included. So a road is only as fine as the map's cells, and on the first example's 50 m cells this one takes half of the map. The map shows the change at once, and all later planting and seed go by it. Every plant that isn't uprooted is left as it was.
+
+A shift that stopped at 0 or 100 isn't undone by the opposite shift. To put a flood back exactly, keep the earlier `land.ground` and set each cell from it, as the demonstration does.
+
+**The wrong soil.** A species' `endurance` is the number of seasons in a row that a standing plant can survive outside its range of wetness. It's 0 if it isn't given, and it never lets anything take root there.
+- In a season on the wrong soil, a plant drops no seed and doesn't grow, and its `stress` rises by one. It still ages, casts shade and is shaded. Dry seasons and wet ones add up.
+- It dies at the end of the season in which its stress passes its endurance. The cause is `:drought` if its soil is too dry then, and `:drowning` if it's too wet.
+- A season on suitable soil sets its stress to 0, and it seeds and grows in that season as usual.
 
 ## Limits
 A map can be 500 km on a side, and a height or a crown's radius can be 1 km. Stems have no width, so a seedling can stand right beside a trunk.
@@ -76,23 +116,29 @@ Every seed that takes root is kept in memory until the end of its season. So `se
 
 In bench/main.stet, a season takes about 0.25 s for 110,000 plants, and 3 s and 800 MB for 1.2 million. Crowding them can make it a few times slower.
 
+On a map of 2,000 by 2,000 cells with 100,000 plants, changing the ground along a path of 500 points, a few cells wide, takes about 0.01 s if it winds across once, and under 0.2 s if it crosses at every point. The time grows with the path's length and width in cells, so 500 crossings of a long, thin map, or a path that's 1,000 cells wide, can take seconds. Clearing compares each plant with each stretch of a path, which takes about 0.25 s at that size.
+
 ## What's proved
 These hold for every call that returns, on a landscape of any size.
 - **Counts.** After any call, each species' count is its previous count, plus its seedlings, minus its deaths.
-- **Deaths.** Every plant is either still in its place or listed among the deaths. One that dies of old age has reached its lifespan. One that dies of shade hasn't, and lost more light than it tolerates. No plant that is that old or that shaded survives a season.
-- **Ground.** No plant stands off the map, on a forbidden cell, or on soil outside its range of wetness. That's judged by the cell that you gave for the place where it stands, and no call changes the map or the species. `Ground` and `plant` refuse only what they should, and give the true reason.
+- **Deaths.** Every plant is either still in its place or listed among the deaths. One that dies of old age has reached its lifespan. One that dies of drought or drowning hasn't, has more stress than its endurance, and stands on soil that's too dry or too wet, as the cause says. One that dies of shade has passed neither limit, and lost more light than it tolerates. No plant that is that old, that stressed or that shaded survives a season.
+- **Ground.** No plant stands off the map or on a forbidden cell, and none takes root on soil outside its range of wetness. Until the ground is first changed, none stands on such soil or has any stress. That's judged by the map's cell at the place where it stands. Only `change_ground` changes the map, and no call changes the species. `Ground` and `plant` refuse only what they should, and give the true reason.
+- **Changing the ground.** Each cell that has any point in common with the area is changed by the rule, just once, and no other cell is. It removes just the plants on forbidden cells, records them as uprooted, and leaves the others as they were. No plant is left standing in an area that it has forbidden.
+- **Stress.** It starts at 0, rises by one in each season on the wrong soil, and returns to 0 in a season on suitable soil. Nothing else changes it, and no living plant has more than its endurance.
 - **Light.** After `advance`, a plant has lost light if, and only if, its crown overlaps that of another that's at least as tall. That includes the season's seedlings and its dead, at their sizes after growth. The shorter of two bears all of their overlap, equals bear half each, and a plant's light is exactly what that much cover lets through. More cover never gives more light. The area of an overlap is only tested, unless one crown is wholly inside the other.
-- **Growth.** A season makes each plant one season older, and grows it by exactly what its light and vigor allow. None shrinks or outgrows its species, and each has a lifespan in the last third of its species'.
-- **Seed.** Each of a season's seedlings has a parent of its species, tall enough to seed and within range. `scatter` drops as many seeds as you ask for, all on the map. Every seed that lands on suitable ground takes root. That plants drop any seed at all, how much, and how it's spread are only tested.
+- **Growth.** A season makes each plant one season older. It grows one on suitable soil by exactly what its light and vigor allow, and one on the wrong soil not at all. None shrinks or outgrows its species, and each has a lifespan in the last third of its species'.
+- **Seed.** Each of a season's seedlings has a parent of its species, on suitable soil, tall enough to seed and within range. `scatter` drops as many seeds as you ask for, all on the map. Every seed that lands on suitable ground takes root. That plants drop any seed at all, how much, and how it's spread are only tested.
 - **Ids.** A landscape never gives an id twice, even after its plant has died.
-- **Clearing.** It removes just the plants whose stems are in the circle or the rectangle, records them as cleared, and leaves the others as they were.
+- **Clearing.** It removes just the plants whose stems are in the circle, the rectangle or the path, records them as cleared, and leaves the others as they were.
 
 ## What's only tested
 - The area where two crowns cross, against a sum of thin strips, for radii from 1 mm to 1 km (crown.tests).
 - The number of seeds that a plant drops (seed.tests), and that vigor and lifespan vary over the whole of their ranges (plant.tests).
 - That seed is thrown over the whole of its range, for ranges up to 500 km, and that `scatter` covers maps of many shapes evenly (tests/spread.tests).
 - That the same calls and random numbers give the same landscape. The compiler checks that they can't read the clock or the system's random numbers.
-- That calls return. Overflow, indexes and the ranges of numbers are checked at run time, and panic. tests/limits.tests tries species and maps at the ends of their ranges, and test/large_wood.stet runs over a million plants.
+- That a wood whose ground is never changed grows as it did before the ground could be changed, for three recorded woods (tests/unchanged.tests). That it's as quick was only measured by hand.
+- That calls return. Overflow, indexes and the ranges of numbers are checked at run time, and panic. tests/limits.tests tries species, maps and paths at the ends of their ranges, and test/large_wood.stet runs over a million plants.
 - That a season among crowded plants takes at most six times as long as in an open wood, for about 60 landscapes of 100,000 plants (test/crowds.stet).
+- That changing the ground along a path of 500 points takes at most three times as long as a season, for four shapes of path (test/long_paths.stet).
 
 tests/model.tests also runs random landscapes against a plain model of the rules.

@@ -33,3 +33,26 @@ test "the README's wood has mixed ages, and its clearing grows back young" {
 test "a user can check a number's range" {
   expect Percent.of(100) == 100 and Percent.of(101) is none
 }
+
+test "the README's road takes half of its map, and birch can outlast its flood" {
+  endurance = each(1, 2)
+  ground = Ground(2, 50_000, [:soil(60), :forbidden, :soil(30), :soil(95)])
+  var land = Landscape(ground, [Species { ..birch, endurance }]), rng = random.new(1)
+  land.scatter(species: 0, seed_count: 20, edit rng)
+  for _ in 0..100 { land.advance(edit rng) }
+
+  bends: List<Point> = [
+    Point { x: 0, y: 10_000 },
+    Point { x: 30_000, y: 20_000 },
+    Point { x: 90_000, y: 20_000 },
+  ]
+  uprooted = land.change_ground(Area.path(bends, 2_000), :forbid).deaths
+  expect uprooted.size > 100 and land.plants.all(plant => plant.position.y >= 50_000)
+
+  hollow = Area.circle(Point { x: 25_000, y: 75_000 }, 10_000)
+  land.change_ground(hollow, :shift(50))
+  for _ in 0..2 { land.advance(edit rng) }
+  land.change_ground(hollow, :shift(-50))
+  land.advance(edit rng)
+  expect land.plants.is_empty() == (endurance < 2) and land.plants.all(plant => plant.stress == 0)
+}
