@@ -1,7 +1,9 @@
 # Notes
 
 ## Open questions about the spec
-None.
+- **Should a plant come back to ground that's been forbidden since it was felled?** It doesn't, since rule 3 outranks the ticket. The rest of the report comes back, and that plant can follow once its cell is soil again.
+- **Is coming back a way of taking root?** Today it isn't, though the report calls the plants seedlings. So one comes back to soil that's become wrong for it, and suffers there like any standing plant. Otherwise rule 16 would fail in a flooded wood.
+- **Should a report be used up?** Today it isn't, since the landscape keeps no history. If a plant came back and has since died or been felled again, the old report brings it back once more, with the age and stress that it had then. Nor can the landscape always tell another landscape's report from its own, so a stranger could come in under a dead plant's id. Stopping either means keeping a record of every felled plant for good.
 
 ## Rules that must always hold
 1. Each species' count equals its previous count, plus its seedlings, minus its deaths.
@@ -10,7 +12,7 @@ None.
 4. Where crowns overlap, only the shorter plant loses light, and equals share the loss.
 5. Clearing an area removes the plants that stand in it, and touches no others.
 6. The same species, ground, calls and random numbers give the same landscape.
-7. A landscape never gives two plants the same id, even after one has died.
+7. A landscape never gives two plants the same id, even after one has died. A plant that's put back keeps its own id, and never stands twice.
 8. Seed can land anywhere within its species' range, and no farther. Scattered seed can land anywhere on the map.
 9. A season's time grows about in step with the number of plants, however they're crowded.
 10. No plant survives more seasons in a row on the wrong soil than its species' endurance. In such a season it drops no seed and doesn't grow.
@@ -19,6 +21,9 @@ None.
 13. What an area holds and which cells it touches are exact, at every size that coordinates allow.
 14. A wood whose ground is never changed grows just as it did before the ground could be changed, from the same random numbers, and as quickly.
 15. Changing the ground along a path of 500 points, a few cells wide, across four million cells with 100,000 plants, takes about as long as a season, or less.
+16. Clearing an area and putting it straight back leaves the landscape as it was, and it then grows the same from the same random numbers.
+17. Putting plants back changes no living plant and no cell. Only cleared plants come back, each as it was when it was felled, and in its old place in the order.
+18. Putting back 20,000 plants in a wood of 100,000 takes less time than a season.
 
 ## Other rules
 - Each plant draws a vigor from 75% to 100% when it takes root. That scales its growth and its full height.
@@ -34,3 +39,4 @@ None.
 - An overlap is rounded up to the area of a crown of 1 mm radius. So a crown that small counts as wholly covered by any that overlaps it.
 - Only the stem needs suitable ground. A crown may hang over forbidden ground or the map's edge.
 - A seed that lands off the map or on unsuitable ground is lost, and counts as neither a seedling nor a death.
+- If a report lists a plant as cleared twice, as one joined from several may, the first entry that can come back is used.
