@@ -221,6 +221,23 @@ pub fn Landscape.clear(edit self, area: Area) -> ignorable Report uses nothing {
   kill_where(edit @plants, :cleared, plant => area.has(plant.position))
 }
 
+// Puts back the plants that a report records as cleared, each as it was when it was felled, and
+// returns them as seedlings. It passes over one that's standing already, or whose cell is now
+// forbidden.
+pub fn Landscape.put_back(edit self, report: Report) -> ignorable Report uses nothing {
+  var ids = Set.of(@plants.map(plant => plant.id)), seedlings = List<Plant>()
+  for death in report.deaths {
+    if death.cause != :cleared or is_forbidden(death.plant, @ground) { continue }
+    if ids.add(death.plant.id) { seedlings.push(death.plant) }
+  }
+
+  // Ids rise in the order that plants take root, so they give each its old place.
+  seedlings.sort_by_int(plant => plant.id)
+  @plants.extend(seedlings)
+  @plants.sort_by_int(plant => plant.id)
+  Report { seedlings }
+}
+
 // Changes each cell that an area touches, and uproots the plants whose stems that leaves on
 // forbidden ground. Plants that it leaves on the wrong soil aren't harmed until a season passes.
 pub fn Landscape.change_ground(edit self, area: Area, change: GroundChange) -> ignorable Report

@@ -8,7 +8,7 @@ pub data Death { plant: Plant, cause: Cause }
 pub spec fn dead_plants(deaths: [Death]) -> [Plant] { deaths.map(death => death.plant) }
 
 // Seedlings are as they were when they took root. One that was shaded out in its first season is in
-// both lists.
+// both lists. Plants that were put back count as seedlings too, and are as they were when felled.
 pub data Report { seedlings: List<Plant> = [], deaths: List<Death> = [] }
 
 pub fn Report.seedling_count(self, species: Size) -> Size {

@@ -1,0 +1,184 @@
+// Putting felled plants back. The first six tests are the owner's cases.
+import random
+import thicket { Area, Cause, Cell, Death, Ground, Landscape, Plant, Point, Report, Species }
+
+const tree = Species {
+  name: "tree",
+  growth: 1_000,
+  full_height: 20_000,
+  full_crown_radius: 2_000,
+  seeds_per_season: 0.0,
+  seed_range: 0,
+  lifespan: 300,
+  shade_tolerance: 50,
+  driest: 40,
+  wettest: 60,
+}
+
+const middle = Point { x: 15_000, y: 15_000 }
+const everywhere = Area.circle(middle, 30_000)
+
+fn bare(habits: Species = tree) -> Landscape {
+  Landscape(Ground(3, 10_000, List.filled(9, Cell.soil(50))), [habits])
+}
+
+fn at(x: Int, y: Int) -> Point { Point { x, y } }
+
+fn run(edit land: Landscape, seasons: Int, edit rng: random.Rng) {
+  for _ in 0..seasons { land.advance(edit rng) }
+}
+
+// Three plants of age 5, in the cells on the map's diagonal.
+fn three_trees(edit rng: random.Rng, habits: Species = tree) -> Landscape {
+  var land = bare(habits)
+  for point in [at(5_000, 5_000), middle, at(25_000, 25_000)] { land.plant(0, point, edit rng) }
+  run(edit land, 5, edit rng)
+  land
+}
+
+test "a plant that's put straight back is as it was, and in its old place" {
+  var rng = random.new(1), land = three_trees(edit rng)
+  before = land.plants
+  felled = land.clear(Area.circle(middle, 1_000))
+  expect land.count(0) == 2
+
+  expect land.put_back(felled) == Report { seedlings: [before[1]] } and before[1].age == 5
+  expect land.count(0) == 3 and land.plants == before
+}
+
+test "a plant doesn't age or grow while it's away" {
+  var rng = random.new(1), land = three_trees(edit rng)
+  second = land.plants[1]
+  felled = land.clear(Area.circle(middle, 1_000))
+  run(edit land, 3, edit rng)
+  land.put_back(felled)
+  expect land.plants.map(plant => plant.age) == [8, 5, 8] and land.plants[1] == second
+
+  land.advance(edit rng)
+  expect land.plants.map(plant => plant.age) == [9, 6, 9]
+}
+
+test "what grew in the gap stays, and is shaded from the next season on" {
+  var land = bare(), rng = random.new(1)
+  land.plant(0, middle, edit rng)
+  run(edit land, 5, edit rng)
+  first = land.plants[0]
+  felled = land.clear(Area.circle(middle, 0))
+  second = land.plant(0, middle, edit rng)
+  land.put_back(felled)
+  expect land.plants == [first, second]
+
+  expect land.advance(edit rng).deaths is [Death { cause: :shade, plant: shaded }]
+    and (shaded.id, shaded.light) == (second.id, 25)
+  expect land.plants.map(plant => (plant.id, plant.light)) == [(first.id, 100)]
+}
+
+test "two clearings can be put back in either order" {
+  var rng = random.new(1), land = three_trees(edit rng)
+  before = land.plants
+  third = land.clear(Area.rectangle(at(20_000, 20_000), at(29_999, 29_999)))
+  first = land.clear(Area.path([at(0, 5_000), at(9_000, 5_000)], 500))
+  expect land.plants == [before[1]]
+
+  for report in each([third, first], [first, third]) { land.put_back(report) }
+  expect land.plants == before
+}
+
+test "an empty clearing, or a death of old age, brings nothing back" {
+  var land = bare(Species { ..tree, lifespan: 1 }), rng = random.new(1)
+  nothing_felled = land.clear(everywhere)
+  expect land.put_back(nothing_felled) == Report {} and land.plants.is_empty()
+
+  land.plant(0, middle, edit rng)
+  season = land.advance(edit rng)
+  expect season.deaths is [Death { cause: :old_age, .. }]
+  expect land.put_back(season) == Report {} and land.plants.is_empty()
+}
+
+test "a wood that's cleared and put straight back grows as if it hadn't been" {
+  var land = bare(Species { ..tree, seeds_per_season: 2.0, seed_range: 15_000 })
+  var rng = random.new(each(0..5))
+  land.scatter(0, 20, edit rng)
+  run(edit land, 30, edit rng)
+
+  var twin = copy land, twin_rng = copy rng
+  felled = twin.clear(Area.rectangle(at(0, 0), at(14_999, 29_999)))
+  expect not felled.deaths.is_empty() and not twin.plants.is_empty()
+  twin.put_back(felled)
+  for _ in 0..20 {
+    expect twin.advance(edit twin_rng) == land.advance(edit rng)
+    expect twin.plants == land.plants
+  }
+}
+
+test "a report's seedlings, and its deaths of any other cause, are ignored" {
+  var rng = random.new(1), land = three_trees(edit rng)
+  seedlings = land.plants
+  land.clear(everywhere)
+  cause = each(Cause.all.filter(cause => cause != :cleared))
+  deaths = seedlings.map(plant => Death { plant, cause })
+  expect land.put_back(Report { seedlings, deaths }) == Report {} and land.plants.is_empty()
+}
+
+test "a plant that's standing already is left as it is" {
+  var rng = random.new(1), land = three_trees(edit rng)
+  felled = land.clear(everywhere)
+  land.put_back(felled)
+  run(edit land, each(0, 2), edit rng)
+  before = land.plants
+  expect land.put_back(felled) == Report {} and land.plants == before
+}
+
+test "joined reports come back in order, and a plant that's in both comes back once" {
+  var rng = random.new(1), land = three_trees(edit rng)
+  early = land.clear(Area.circle(middle, 0))
+  land.put_back(early)
+  land.advance(edit rng)
+  late = land.clear(everywhere)
+
+  report = land.put_back(Report { deaths: early.deaths + late.deaths })
+  expect report.seedlings == land.plants
+  expect land.plants.map(plant => (plant.id, plant.age)) == [(0, 6), (1, 5), (2, 6)]
+}
+
+test "a report can bring a plant back again after it has died" {
+  var rng = random.new(1), land = three_trees(edit rng, Species { ..tree, lifespan: 12 })
+  before = land.plants
+  felled = land.clear(everywhere)
+  land.put_back(felled)
+  run(edit land, 7, edit rng)
+  expect land.plants.is_empty()
+  expect land.put_back(felled).seedlings == before
+}
+
+test "a plant stays away while its cell is forbidden, and the rest come back" {
+  var rng = random.new(1), land = three_trees(edit rng)
+  before = land.plants
+  felled = land.clear(everywhere)
+  land.change_ground(Area.circle(middle, 0), :forbid)
+  expect land.put_back(felled).seedlings == [before[0], before[2]]
+  expect land.plants == [before[0], before[2]] and land.ground.cell_at(middle) == :forbidden
+
+  land.change_ground(Area.circle(middle, 0), :soil(50))
+  expect land.put_back(felled).seedlings == [before[1]] and land.plants == before
+}
+
+test "a plant comes back to the wrong soil with the stress that it had" {
+  var rng = random.new(1), land = three_trees(edit rng, Species { ..tree, endurance: 2 })
+  land.change_ground(everywhere, :soil(90))
+  run(edit land, 2, edit rng)
+  before = land.plants
+  felled = land.clear(everywhere)
+  run(edit land, each(0, 3), edit rng)
+  land.put_back(felled)
+  expect land.plants == before and land.plants.map(plant => plant.stress) == [2, 2, 2]
+  expect land.advance(edit rng).deaths.count(death => death.cause == :drowning) == 3
+}
+
+test "a plant comes back to soil that was spoiled while it was away, and suffers there" {
+  var rng = random.new(1), land = three_trees(edit rng)
+  felled = land.clear(Area.circle(middle, 0))
+  land.change_ground(Area.circle(middle, 0), :soil(10))
+  expect land.put_back(felled).seedlings == [felled.deaths[0].plant]
+  expect land.advance(edit rng).deaths is [Death { cause: :drought, plant: Plant { id: 1, .. } }]
+}
