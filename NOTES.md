@@ -40,3 +40,4 @@
 - Only the stem needs suitable ground. A crown may hang over forbidden ground or the map's edge.
 - A seed that lands off the map or on unsuitable ground is lost, and counts as neither a seedling nor a death.
 - If a report lists a plant as cleared twice, as one joined from several may, the first entry that can come back is used.
+- `put_back` passes over a plant that can't be this landscape's: one with an id that it hasn't given, a species that it doesn't have, a place off its map, or a size, age, lifespan or stress that the species doesn't allow. Until the ground is first changed, it also passes over one that's under stress or on the wrong soil.

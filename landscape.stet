@@ -222,12 +222,11 @@ pub fn Landscape.clear(edit self, area: Area) -> ignorable Report uses nothing {
 }
 
 // Puts back the plants that a report records as cleared, each as it was when it was felled, and
-// returns them as seedlings. It passes over one that's standing already, or whose cell is now
-// forbidden.
+// returns them as seedlings. It passes over one that's standing already, or that can't stand here.
 pub fn Landscape.put_back(edit self, report: Report) -> ignorable Report uses nothing {
   var ids = Set.of(@plants.map(plant => plant.id)), seedlings = List<Plant>()
   for death in report.deaths {
-    if death.cause != :cleared or is_forbidden(death.plant, @ground) { continue }
+    if death.cause != :cleared or not @can_hold(death.plant) { continue }
     if ids.add(death.plant.id) { seedlings.push(death.plant) }
   }
 
@@ -236,6 +235,18 @@ pub fn Landscape.put_back(edit self, report: Report) -> ignorable Report uses no
   @plants.extend(seedlings)
   @plants.sort_by_int(plant => plant.id)
   Report { seedlings }
+}
+
+// Whether a plant could be standing here. One that this landscape felled only fails if its cell is
+// now forbidden. The other tests are for a report that was made by hand or by another landscape.
+fn Landscape.can_hold(self, plant: Plant) -> Bool {
+  habits = @species.get(plant.species) else return false
+  if not (0 <= plant.id < @next_id and plant.could_be_living(habits)) { return false }
+  match habits.objection(@ground, plant.position) {
+    some(:off_map | :forbidden) => false
+    some(:too_dry | :too_wet) => @is_ground_changed
+    none => @is_ground_changed or plant.stress == 0
+  }
 }
 
 // Changes each cell that an area touches, and uproots the plants whose stems that leaves on

@@ -182,3 +182,55 @@ test "a plant comes back to soil that was spoiled while it was away, and suffers
   expect land.put_back(felled).seedlings == [felled.deaths[0].plant]
   expect land.advance(edit rng).deaths is [Death { cause: :drought, plant: Plant { id: 1, .. } }]
 }
+
+fn cleared(plant: Plant) -> Report { Report { deaths: [Death { plant, cause: :cleared }] } }
+
+test "an earlier copy of a landscape doesn't take a plant whose id it has yet to give" {
+  var rng = random.new(1), land = three_trees(edit rng)
+  var earlier = copy land
+  newcomer = land.plant(0, at(5_000, 25_000), edit rng)
+  earlier.clear(everywhere)
+  report = earlier.put_back(land.clear(everywhere))
+  expect report.seedlings.map(plant => plant.id) == [0, 1, 2]
+  expect earlier.plant(0, middle, edit rng).id == newcomer.id
+}
+
+test "a plant that its species or the map rules out is passed over" {
+  var rng = random.new(1), land = three_trees(edit rng, Species { ..tree, endurance: 2 })
+  land.change_ground(everywhere, :shift(1))
+  real = land.clear(everywhere).deaths[0].plant
+  forged = each(
+    Plant { ..real, id: -1 },
+    Plant { ..real, species: 1 },
+    Plant { ..real, position: at(30_000, 0) },
+    Plant { ..real, height: 20_010, crown_radius: 2_001 },
+    Plant { ..real, crown_radius: real.crown_radius + 1 },
+    Plant { ..real, age: -1 },
+    Plant { ..real, age: real.lifespan },
+    Plant { ..real, lifespan: 199 },
+    Plant { ..real, lifespan: Int.max_value() },
+    Plant { ..real, stress: -1 },
+    Plant { ..real, stress: 3 },
+  )
+
+  expect land.put_back(cleared(forged)) == Report {} and land.plants.is_empty()
+  expect land.put_back(Report { deaths: cleared(forged).deaths + cleared(real).deaths })
+    == Report { seedlings: [real] }
+}
+
+test "ground that was never changed takes no plant that's stressed or on the wrong soil" {
+  var land =
+    Landscape(Ground(2, 10_000, [:soil(50), :soil(90)]), [Species { ..tree, endurance: 2 }])
+  var rng = random.new(1)
+  real = land.plant(0, at(0, 0), edit rng)
+  land.clear(everywhere)
+  forged = each(Plant { ..real, stress: 1 }, Plant { ..real, position: at(10_000, 0) })
+  expect land.put_back(cleared(forged)) == Report {} and land.plants.is_empty()
+}
+
+test "no report makes putting back or the next season panic" (report: Report) {
+  var rng = random.new(1), land = three_trees(edit rng)
+  land.clear(everywhere)
+  expect land.put_back(report).seedlings == land.plants
+  land.advance(edit rng)
+}
