@@ -17,12 +17,17 @@ fn run_a_wood(habits: [Species], cell_size: CellSize, area: Area, change: Ground
   land.plant(0, Point { x: 2 * cell_size - 1, y: 2 * cell_size - 1 }, edit rng)
   for kind in 0..species.size { land.scatter(kind, 10, edit rng) }
   for _ in 0..4 { land.advance(edit rng) }
-  land.clear(area)
+  standing = land.plants
+  land.put_back(land.clear(area))
+  expect land.plants == standing
+  felled = land.clear(area)
   expect land.plants.all(plant => not area.has(plant.position))
   land.advance(edit rng)
   for kind in 0..species.size { land.scatter(kind, 10, edit rng) }
   land.change_ground(area, change)
   for _ in 0..2 { land.advance(edit rng) }
+  land.put_back(felled)
+  land.advance(edit rng)
 }
 
 test "any species can be grown on a map of any size" (

@@ -23,6 +23,7 @@ type Step =
   | advance(Few)
   | clear(Shape)
   | change(Shape, GroundChange)
+  | put_back(reports_ago: Few)
 
 fn Spot.point(self) -> Point { Point { x: @x * 100, y: @y * 100 } }
 
@@ -171,7 +172,7 @@ fn check_season(before: Landscape, report: Report, after: Landscape, cells: [Cel
 }
 
 // Checks what has to hold after a change of any kind.
-fn check_books(before: Landscape, report: Report, after: Landscape, cells: [Cell]) {
+fn check_counts_and_map(before: Landscape, report: Report, after: Landscape, cells: [Cell]) {
   for kind in 0..3 {
     expected = before.count(kind) + report.seedling_count(kind) - report.death_count(kind)
     expect after.count(kind) == expected
@@ -179,19 +180,25 @@ fn check_books(before: Landscape, report: Report, after: Landscape, cells: [Cell
   }
 
   expect after.plants.map(plant => plant.id).is_sorted()
+  for at, cell in cells { expect after.ground.cell_at(corner_of(at)) == cell }
+}
+
+// The same, for a change whose seedlings have just taken root.
+fn check_books(before: Landscape, report: Report, after: Landscape, cells: [Cell]) {
+  check_counts_and_map(before, report, after, cells)
   for plant in report.seedlings {
     expect plant.age == 0 and plant.stress == 0
     expect suits(cells, after.species[plant.species], plant.position)
   }
-
-  for at, cell in cells { expect after.ground.cell_at(corner_of(at)) == cell }
 }
 
-// Takes a step, and returns the seedlings that it added.
+// Takes a step, and returns the new plants that it added. It keeps the report of each clearing
+// and change to the ground, for later steps to put back.
 fn take_step(
   edit land: Landscape,
   step: Step,
   edit cells: [Cell],
+  edit reports: List<Report>,
   edit rng: random.Rng,
 ) -> List<Plant> {
   before = land
@@ -233,6 +240,7 @@ fn take_step(
       felled = before.plants.filter(plant => reaches(area, plant.position, 1))
       expect report.deaths.map(death => death.plant) == felled
       expect report.deaths.all(death => death.cause == :cleared)
+      reports.push(report)
       []
     }
     :change(shape, change) => {
@@ -246,18 +254,35 @@ fn take_step(
       uprooted = before.plants.filter(plant => cell_under(cells, plant) == :forbidden)
       expect report.deaths.map(death => death.plant) == uprooted
       expect report.deaths.all(death => death.cause == :uprooted)
+      reports.push(report)
+      []
+    }
+    :put_back(reports_ago) => {
+      if reports.is_empty() { return [] }
+      earlier = reports[reports.size - 1 - reports_ago % reports.size]
+      report = land.put_back(earlier)
+      check_counts_and_map(before, report, land, cells)
+
+      felled = earlier.deaths.filter(death => death.cause == :cleared).map(death => death.plant)
+      returning = felled.filter(plant => {
+        cell_under(cells, plant) != :forbidden and before.plants.all(other => other.id != plant.id)
+      })
+
+      expect report == Report { seedlings: returning }
+      expect land.plants.filter(plant => returning.has(plant)) == returning
+      expect land.plants.filter(plant => not returning.has(plant)) == before.plants
       []
     }
   }
 }
 
 fn play(steps: [Step], seed: Int) -> List<Plant> {
-  var rng = random.new(seed), ids = Set<Int>()
+  var rng = random.new(seed), ids = Set<Int>(), reports = List<Report>()
   var cells = List.filled_by(columns * rows, _ => random_cell(edit rng))
   species = List.filled_by(3, _ => random_species(edit rng))
   var land = Landscape(Ground(columns, cell_size, cells), species)
   for step in steps {
-    for seedling in take_step(edit land, step, edit cells, edit rng) {
+    for seedling in take_step(edit land, step, edit cells, edit reports, edit rng) {
       expect not ids.has(seedling.id)
       ids.add(seedling.id)
     }
@@ -297,6 +322,17 @@ test "crowded landscapes follow the model through a flood, a drought and a road"
     :advance(3),
     :clear(road),
   ])
+  seed = each(0..20)
+  expect play(steps, seed) == play(steps, seed)
+}
+
+test "crowded landscapes follow the model when clearings are put back late, and twice" {
+  west = Shape.rectangle(Spot { x: 0, y: 0 }, Spot { x: 50, y: 60 })
+  road = Shape.path([Spot { x: -10, y: 5 }, Spot { x: 90, y: 5 }], 2)
+  var steps: List<Step> = [:scatter(0, 12), :scatter(1, 12), :scatter(2, 12), :advance(1)]
+  steps.extend([:clear(west), :advance(2), :change(road, :forbid), :change(west, :shift(30))])
+  steps.extend([:put_back(1), :put_back(2), :advance(1), :clear(west), :put_back(0), :put_back(3)])
+  steps.extend([:change(road, :soil(50)), :put_back(4), :advance(3)])
   seed = each(0..20)
   expect play(steps, seed) == play(steps, seed)
 }
