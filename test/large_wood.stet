@@ -41,4 +41,7 @@ fn main() {
   standing = land.count(0)
   report = land.clear(Area.rectangle(Point { x: 0, y: 0 }, Point { x: width, y: width }))
   ensure(report.deaths.size == standing and land.plants.is_empty(), "every plant was felled")
+
+  returned = land.put_back(report).seedlings
+  ensure(returned.size == standing and land.plants == returned, "every plant was put back")
 }
