@@ -9,7 +9,7 @@ import ./light {
   fair_light_ignores_order, fair_light_spares_the_taller, has_fair_light, only_the_overtopped_lose,
   share_light,
 }
-import ./plant { Cause, Plant, is_in_id_order, sprout }
+import ./plant { Cause, Plant, is_in_id_order, sort_by_id, sprout }
 import ./report {
   Death, Report, counts_balance, dead_plants, roll, roll_ignores_order, roll_of_dead,
 }
@@ -46,7 +46,7 @@ pub type Landscape {
   }
 
   // No two living plants share an id, and an id that has been given out is never free again.
-  claim is_in_id_order(@plants)
+  claim is_in_id_order(@plants) and @next_id >= 0
   claim every plant in @plants { @has_given(plant.id) }
   claim every method {
     every id: Int {
@@ -54,7 +54,7 @@ pub type Landscape {
     }
   }
 
-spec fn Landscape.has_given(self, id: Int) -> Bool { id < @next_id }
+spec fn Landscape.has_given(self, id: Int) -> Bool { 0 <= id < @next_id }
 
 // Whether each of these seedlings has an id that no plant had before, and that none can have again.
 spec fn Landscape.gave_new_ids(self, before: Landscape, seedlings: [Plant]) -> Bool {
@@ -224,22 +224,60 @@ pub fn Landscape.clear(edit self, area: Area) -> ignorable Report uses nothing {
 // Puts back the plants that a report records as cleared, each as it was when it was felled, and
 // returns them as seedlings. It passes over one that's standing already, or that can't stand here.
 pub fn Landscape.put_back(edit self, report: Report) -> ignorable Report uses nothing {
+  claim result.accounts_for(old @plants, @plants) and result.deaths.is_empty()
+  claim every kind: Size { @is_balanced(old self, result, kind) } by {
+    // Every plant is accounted for, so the counts follow.
+    counts_balance(result, old @plants, @plants, kind)
+  }
+
+  // Nothing changes but that the seedlings join the living plants, which are always in id order.
+  claim identical(self, Landscape { ..old self, plants: @plants })
+  claim is_permutation(@plants, old @plants + result.seedlings) and is_in_id_order(result.seedlings)
+
+  // Only cleared plants come back, just as they were, and none that can stand here is left out.
+  claim every plant in result.seedlings { report.deaths.has(Death { plant, cause: :cleared }) }
+  claim every death in report.deaths {
+    if death.cause == :cleared and @could_have(death.plant) {
+      any plant in @plants { plant.id == death.plant.id }
+    }
+  }
+
   var ids = Set.of(@plants.map(plant => plant.id)), seedlings = List<Plant>()
-  for death in report.deaths {
+  for at, death in report.deaths {
+    invariant (@plants + seedlings).all_distinct(plant => plant.id)
+    invariant every id: Int {
+      ids.has(id) == (@plants + seedlings).any(plant => plant.id == id)
+    }
+
+    invariant every done in report.deaths[..at] {
+      if done.cause == :cleared and @could_have(done.plant) { ids.has(done.plant.id) }
+    }
+
     if death.cause != :cleared or not @can_hold(death.plant) { continue }
     if ids.add(death.plant.id) { seedlings.push(death.plant) }
   }
 
   // Ids rise in the order that plants take root, so they give each its old place.
-  seedlings.sort_by_int(plant => plant.id)
   @plants.extend(seedlings)
-  @plants.sort_by_int(plant => plant.id)
+  sort_by_id(edit @plants)
+  sort_by_id(edit seedlings)
+  proof roll_ignores_order(old @plants, seedlings, @plants)
   Report { seedlings }
+}
+
+// Whether a plant meets all that a landscape claims of each of its living plants.
+spec fn Landscape.could_have(self, plant: Plant) -> Bool {
+  @has_given(plant.id)
+    and is_in_its_span(plant, @species)
+    and @ground.cell_at(plant.position) is some(:soil(_))
+    and (@is_ground_changed or (is_well_rooted(plant, @species, @ground) and plant.stress == 0))
 }
 
 // Whether a plant could be standing here. One that this landscape felled only fails if its cell is
 // now forbidden. The other tests are for a report that was made by hand or by another landscape.
 fn Landscape.can_hold(self, plant: Plant) -> Bool {
+  claim result == @could_have(plant)
+
   habits = @species.get(plant.species) else return false
   if not (0 <= plant.id < @next_id and plant.could_be_living(habits)) { return false }
   match habits.objection(@ground, plant.position) {

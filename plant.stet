@@ -37,6 +37,14 @@ pub spec fn is_in_id_order(plants: [Plant]) -> Bool {
   }
 }
 
+pub fn sort_by_id(edit plants: [Plant]) {
+  proved require plants.all_distinct(plant => plant.id)
+  claim is_in_id_order(plants) and is_permutation(plants, old plants)
+
+  plants.sort_by_int(plant => plant.id)
+  proof permutation_distinct(plants, old plants, plant => plant.id)
+}
+
 pub type Cause = old_age | shade | cleared | uprooted | drought | drowning
 
 // The next four functions state the rules of a plant's life for claims. They share no arithmetic
