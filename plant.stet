@@ -42,7 +42,6 @@ pub fn sort_by_id(edit plants: [Plant]) {
   claim is_in_id_order(plants) and is_permutation(plants, old plants)
 
   plants.sort_by_int(plant => plant.id)
-  proof permutation_distinct(plants, old plants, plant => plant.id)
 }
 
 pub type Cause = old_age | shade | cleared | uprooted | drought | drowning

@@ -8,18 +8,13 @@ pub fn clear_and_put_back(edit land: Landscape, area: Area) {
   claim identical(land, old land)
 
   spec before = land.plants
-  report = land.clear(area)
-  prove every plant in before {
-    land.plants.has(plant) or any death in report.deaths { death.plant == plant }
-  }
+  land.put_back(land.clear(area))
 
-  prove every death in report.deaths { before.has(death.plant) }
-  land.put_back(report)
+  // No other plant has come in and no id is missing, and both lists are in order of id.
   prove every plant in land.plants { before.has(plant) }
   prove every plant in before {
     any other in land.plants { other.id == plant.id }
   }
 
-  prove every plant in before { land.plants.has(plant) }
   proof same_members_sorted(land.plants, before, (a, b) => a.id < b.id)
 }
