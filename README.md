@@ -50,12 +50,13 @@ demo/main.stet grows four species along a stream, fells part of the wood, lays a
 | `plant(species, position, edit rng)` | Plants one seedling and returns it, or fails with `:off_map`, `:forbidden`, `:too_dry` or `:too_wet`. |
 | `advance(edit rng)` | Runs one season. |
 | `clear(area)` | Removes the plants whose stems are in an area. The ground is left as it was, so the area can grow back. |
+| `put_back(report)` | Puts the plants that a report records as cleared back where they stood. |
 | `change_ground(area, change)` | Forbids the cells that an area touches, makes them soil, or shifts their wetness. |
 | `ground` | The map as it is now. `ground.cell_at(point)` reads a cell. |
 | `plants` | The living plants, each with its `id`, `species`, `position`, `height`, `crown_radius`, `age`, `light` and `stress`. |
 | `count(species)` | The number of living plants of a species. |
 
-`scatter`, `advance`, `clear` and `change_ground` return a Report. It lists the `seedlings` and the `deaths`, and has `seedling_count(species)` and `death_count(species)`. Each death has the plant and its cause, which is `:old_age`, `:drought`, `:drowning`, `:shade`, `:cleared` or `:uprooted`. The landscape keeps no history, so keep the reports if you want one.
+`scatter`, `advance`, `clear`, `put_back` and `change_ground` return a Report. It lists the `seedlings` and the `deaths`, and has `seedling_count(species)` and `death_count(species)`. Each death has the plant and its cause, which is `:old_age`, `:drought`, `:drowning`, `:shade`, `:cleared` or `:uprooted`. The landscape keeps no history, so keep the reports if you want one.
 
 ## Areas
 An area includes its edge, may reach off the map, and is exact at any size.
@@ -70,6 +71,25 @@ An area includes its edge, may reach off the map, and is exact at any size.
 4. **Thinning.** A plant dies if it has reached its lifespan, spent more seasons in a row on the wrong soil than its `endurance`, or lost more of its light than its `shade_tolerance`. The first of those that applies is the cause.
 
 So a tolerance below 75 needs a gap to grow in, 75 can wait under one layer of crowns, and 94 can wait under two. A species that dies out stays out, unless you scatter more.
+
+## Putting felled plants back
+```stet
+felled = land.clear(Area.circle(Point { x: 25_000, y: 25_000 }, 20_000))
+for _ in 0..3 { land.advance(edit rng) }
+
+// That was the wrong place.
+returned = land.put_back(felled).seedlings
+Console.print("{returned.size} of {felled.deaths.size} are back")
+```
+
+Each plant comes back as it was when it was felled, with its id, size, age and stress, however many seasons have passed. It takes its old place in `plants`. Whatever has grown up in the gap stays, and from the next season on they all shade each other as usual. If you put a clearing straight back, the landscape is just as it was.
+
+Only deaths whose cause is `:cleared` count, and the report's seedlings are ignored. The new report has no deaths. Its `seedlings` are the plants that came back, in the order of `plants`, even though they're grown. These are left out, and the rest still come back:
+- A plant whose cell is now forbidden. Hand the report back again once that's soil. One whose soil has only become too dry or too wet does come back, and is stressed there like any other.
+- A plant whose id is among the living, so a second call does nothing to those that are standing.
+- A plant that can't have been this landscape's, such as one with an id that it hasn't given yet.
+
+The landscape doesn't remember what it felled, so give it only its own reports, and drop one when its plants are back. An old report will bring back a plant that has died since, as it was in that report.
 
 ## Changing the ground
 ```stet
@@ -118,18 +138,21 @@ In bench/main.stet, a season takes about 0.25 s for 110,000 plants, and 3 s and 
 
 On a map of 2,000 by 2,000 cells with 100,000 plants, changing the ground along a path of 500 points, a few cells wide, takes about 0.01 s if it winds across once, and under 0.2 s if it crosses at every point. The time grows with the path's length and width in cells, so 500 crossings of a long, thin map, or a path that's 1,000 cells wide, can take seconds. Clearing compares each plant with each stretch of a path, which takes about 0.25 s at that size.
 
+Putting back 20,000 plants in a wood of 100,000 takes about 0.02 s. Each call goes through all the living plants, so join the `deaths` of many small reports into one.
+
 ## What's proved
 These hold for every call that returns, on a landscape of any size.
 - **Counts.** After any call, each species' count is its previous count, plus its seedlings, minus its deaths.
 - **Deaths.** Every plant is either still in its place or listed among the deaths. One that dies of old age has reached its lifespan. One that dies of drought or drowning hasn't, has more stress than its endurance, and stands on soil that's too dry or too wet, as the cause says. One that dies of shade has passed neither limit, and lost more light than it tolerates. No plant that is that old, that stressed or that shaded survives a season.
-- **Ground.** No plant stands off the map or on a forbidden cell, and none takes root on soil outside its range of wetness. Until the ground is first changed, none stands on such soil or has any stress. That's judged by the map's cell at the place where it stands. Only `change_ground` changes the map, and no call changes the species. `Ground` and `plant` refuse only what they should, and give the true reason.
+- **Ground.** No plant stands off the map or on a forbidden cell, and none takes root on soil outside its range of wetness, though one may be put back on it. Until the ground is first changed, none stands on such soil or has any stress. That's judged by the map's cell at the place where it stands. Only `change_ground` changes the map, and no call changes the species. `Ground` and `plant` refuse only what they should, and give the true reason.
 - **Changing the ground.** Each cell that has any point in common with the area is changed by the rule, just once, and no other cell is. It removes just the plants on forbidden cells, records them as uprooted, and leaves the others as they were. No plant is left standing in an area that it has forbidden.
-- **Stress.** It starts at 0, rises by one in each season on the wrong soil, and returns to 0 in a season on suitable soil. Nothing else changes it, and no living plant has more than its endurance.
+- **Stress.** It starts at 0, rises by one in each season on the wrong soil, and returns to 0 in a season on suitable soil. Nothing else changes it, though a plant that's put back has the stress that's in the report. No living plant has more than its endurance.
 - **Light.** After `advance`, a plant has lost light if, and only if, its crown overlaps that of another that's at least as tall. That includes the season's seedlings and its dead, at their sizes after growth. The shorter of two bears all of their overlap, equals bear half each, and a plant's light is exactly what that much cover lets through. More cover never gives more light. The area of an overlap is only tested, unless one crown is wholly inside the other.
 - **Growth.** A season makes each plant one season older. It grows one on suitable soil by exactly what its light and vigor allow, and one on the wrong soil not at all. None shrinks or outgrows its species, and each has a lifespan in the last third of its species'.
 - **Seed.** Each of a season's seedlings has a parent of its species, on suitable soil, tall enough to seed and within range. `scatter` drops as many seeds as you ask for, all on the map. Every seed that lands on suitable ground takes root. That plants drop any seed at all, how much, and how it's spread are only tested.
-- **Ids.** A landscape never gives an id twice, even after its plant has died.
+- **Ids.** A landscape never gives an id twice, even after its plant has died, and no two living plants share one. A plant that's put back has the id that's in the report.
 - **Clearing.** It removes just the plants whose stems are in the circle, the rectangle or the path, records them as cleared, and leaves the others as they were.
+- **Putting back.** It changes no living plant and no cell. It adds only plants that the report records as cleared, just as they're recorded, and returns them as its seedlings. Both lists are in order of id. Each cleared plant comes back unless another has its id, its cell is forbidden or it can't have been this landscape's. Clearing any area and putting it straight back leaves the whole landscape as it was (proved.stet).
 
 ## What's only tested
 - The area where two crowns cross, against a sum of thin strips, for radii from 1 mm to 1 km (crown.tests).
@@ -140,5 +163,7 @@ These hold for every call that returns, on a landscape of any size.
 - That calls return. Overflow, indexes and the ranges of numbers are checked at run time, and panic. tests/limits.tests tries species, maps and paths at the ends of their ranges, and test/large_wood.stet runs over a million plants.
 - That a season among crowded plants takes at most six times as long as in an open wood, for about 60 landscapes of 100,000 plants (test/crowds.stet).
 - That changing the ground along a path of 500 points takes at most three times as long as a season, for four shapes of path (test/long_paths.stet).
+- That putting back 20,000 plants in a wood of 100,000 takes less time than a season (test/putting_back.stet).
+- That a wood that's cleared and put straight back goes on to grow the same, and that the first entry is used if a report lists a plant twice (tests/putting_back.tests).
 
 tests/model.tests also runs random landscapes against a plain model of the rules.

@@ -56,3 +56,17 @@ test "the README's road takes half of its map, and birch can outlast its flood" 
   land.advance(edit rng)
   expect land.plants.is_empty() == (endurance < 2) and land.plants.all(plant => plant.stress == 0)
 }
+
+test "the README's clearing is put back among what has grown up since" {
+  ground = Ground(2, 50_000, [:soil(60), :forbidden, :soil(30), :soil(95)])
+  var land = Landscape(ground, [birch]), rng = random.new(1)
+  land.scatter(species: 0, seed_count: 20, edit rng)
+  for _ in 0..100 { land.advance(edit rng) }
+
+  felled = land.clear(Area.circle(Point { x: 25_000, y: 25_000 }, 20_000))
+  for _ in 0..3 { land.advance(edit rng) }
+
+  standing = land.count(0)
+  returned = land.put_back(felled).seedlings
+  expect returned == felled.deaths.map(death => death.plant) and land.count(0) == standing + 62
+}
