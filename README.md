@@ -143,16 +143,21 @@ Putting back 20,000 plants in a wood of 100,000 takes about 0.02 s. Each call go
 ## What's proved
 These hold for every call that returns, on a landscape of any size.
 - **Counts.** After any call, each species' count is its previous count, plus its seedlings, minus its deaths.
-- **Deaths.** Every plant is either still in its place or listed among the deaths. One that dies of old age has reached its lifespan. One that dies of drought or drowning hasn't, has more stress than its endurance, and stands on soil that's too dry or too wet, as the cause says. One that dies of shade has passed neither limit, and lost more light than it tolerates. No plant that is that old, that stressed or that shaded survives a season.
-- **Ground.** No plant stands off the map or on a forbidden cell, and none takes root on soil outside its range of wetness, though one may be put back on it. Until the ground is first changed, none stands on such soil or has any stress. That's judged by the map's cell at the place where it stands. Only `change_ground` changes the map, and no call changes the species. `Ground` and `plant` refuse only what they should, and give the true reason.
+- **Deaths.** After any call, every plant is either still in its place or listed among the deaths. A plant dies in a season if one of these holds, and only then. The first that holds is the recorded cause.
+  - Old age: it has reached its lifespan.
+  - Drought or drowning: it has more stress than its endurance. Its soil is too dry or too wet, as the cause says.
+  - Shade: it has lost more light than it tolerates.
+- **Ground.** No plant stands off the map or on a forbidden cell. None takes root on soil that's too dry or too wet for it, though one may be put back there. Until the ground is first changed, no plant stands on such soil or has any stress. Only `change_ground` changes the map, and no call changes the species. `Ground` and `plant` refuse only what they should, and give the true reason.
 - **Changing the ground.** Each cell that has any point in common with the area is changed by the rule, just once, and no other cell is. It removes just the plants on forbidden cells, records them as uprooted, and leaves the others as they were. No plant is left standing in an area that it has forbidden.
 - **Stress.** It starts at 0, rises by one in each season on the wrong soil, and returns to 0 in a season on suitable soil. Nothing else changes it, though a plant that's put back has the stress that's in the report. No living plant has more than its endurance.
-- **Light.** After `advance`, a plant has lost light if, and only if, its crown overlaps that of another that's at least as tall. That includes the season's seedlings and its dead, at their sizes after growth. The shorter of two bears all of their overlap, equals bear half each, and a plant's light is exactly what that much cover lets through. More cover never gives more light. The area of an overlap is only tested, unless one crown is wholly inside the other.
+- **Light.** After `advance`, a plant has lost light if, and only if, its crown overlaps that of another that's at least as tall. The season's seedlings and its dead count too, at their sizes after growth. The shorter of two bears all of their overlap, and equals bear half each. A plant's light is exactly what that much cover lets through, and more cover never gives more light. Read it from `plants` or `deaths`, since a season's `seedlings` are listed before they're shaded, with 100. The area of an overlap is only tested, unless one crown is wholly inside the other.
 - **Growth.** A season makes each plant one season older. It grows one on suitable soil by exactly what its light and vigor allow, and one on the wrong soil not at all. None shrinks or outgrows its species, and each has a lifespan in the last third of its species'.
 - **Seed.** Each of a season's seedlings has a parent of its species, on suitable soil, tall enough to seed and within range. `scatter` drops as many seeds as you ask for, all on the map. Every seed that lands on suitable ground takes root. That plants drop any seed at all, how much, and how it's spread are only tested.
 - **Ids.** A landscape never gives an id twice, even after its plant has died, and no two living plants share one. A plant that's put back has the id that's in the report.
 - **Clearing.** It removes just the plants whose stems are in the circle, the rectangle or the path, records them as cleared, and leaves the others as they were.
-- **Putting back.** It changes no living plant and no cell. It adds only plants that the report records as cleared, just as they're recorded, and returns them as its seedlings. Both lists are in order of id. Each cleared plant comes back unless another has its id, its cell is forbidden or it can't have been this landscape's. Clearing any area and putting it straight back leaves the whole landscape as it was (proved.stet).
+- **Putting back.** Clearing any area and putting it straight back leaves the whole landscape as it was (proved.stet). At any time, putting back changes no living plant and no cell. It adds only plants that the report records as cleared, just as they're recorded, and returns them as its seedlings. Those and `plants` are in order of id. Each cleared plant comes back unless another has its id, its cell is forbidden, or it fails a check that it could be this landscape's. That the landscape's own plants still pass that check after later seasons and changes to the ground is only tested.
+
+Nothing proves that a report is fresh, or that it's this landscape's. An old one can bring back a plant that has died, or return one younger, smaller and less stressed than it last was. One from another landscape, even a copy, can bring in a different plant under the id of one that's dead or felled.
 
 ## What's only tested
 - The area where two crowns cross, against a sum of thin strips, for radii from 1 mm to 1 km (crown.tests).
@@ -165,5 +170,6 @@ These hold for every call that returns, on a landscape of any size.
 - That changing the ground along a path of 500 points takes at most three times as long as a season, for four shapes of path (test/long_paths.stet).
 - That putting back 20,000 plants in a wood of 100,000 takes less time than a season (test/putting_back.stet).
 - That a wood that's cleared and put straight back goes on to grow the same, and that the first entry is used if a report lists a plant twice (tests/putting_back.tests).
+- That felled plants still come back after later seasons and changes to the ground, even to soil that's become too dry or too wet (tests/putting_back.tests and tests/model.tests).
 
 tests/model.tests also runs random landscapes against a plain model of the rules.
