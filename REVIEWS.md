@@ -23,4 +23,4 @@ README.md or NOTES.md already names the first five. In the first four, the map a
 3. **Should a copy's report be refused?** Copy the bare landscape, plant one in the copy at (5000, 5000) and one in the original, and fell both. Given the copy's report, the original takes the stranger as id 0. Its own report then brings nothing back. So the user's model of tree 0 is attached to another tree, against rule 7, and the real one is shut out too.
 4. **Is it right what comes back to changed ground?** On a cell that's been forbidden, the plant is left out, and the only sign is a shorter list of seedlings. On one that's been made 100, it's reported as a seedling, and drowns in the next season. SPEC.md says that nothing takes root on unsuitable ground.
 5. **Does rule 15 cover thin maps?** A path of 500 points and a radius of two cells, going from end to end each time, took 0.4 s on 40,000 by 100 cells and 2.1 s on 400,000 by 10. Those are 2.5 and 25 seasons. On 2,000 by 2,000 it took a third of a season.
-6. **Does rule 9 cover every crowd?** Put half of the plants, with crowns of 1 mm radius, in a square of 300 mm. Put the rest, as tall and with crowns of 1 km radius, on a circle of radius 1,000,304 mm around its center. A season took 0.8 s for 25,000 plants, 2.8 s for 50,000 and 6.6 s for 100,000, where README.md says that crowding is "a few times slower". With crowns of 10 m, 100,000 took 0.17 s. No real wood is like this, so I don't count it as a bug.
+6. **Does rule 9 cover every crowd?** Put half of the plants, with crowns of 1 mm radius, in a square of 300 mm. Put the rest, as tall and with crowns of 1 km radius, on a circle of radius 1,000,304 mm around its center. A season took 0.8 s for 25,000 plants, 2.8 s for 50,000, 6.6 s for 100,000 and 3.5 s for 200,000, where README.md says that crowding is "a few times slower". With crowns of 10 m, 100,000 took 0.17 s. No real wood is like this, so I don't count it as a bug.
