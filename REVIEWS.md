@@ -24,3 +24,23 @@ README.md or NOTES.md already names the first five. In the first four, the map a
 4. **Is it right what comes back to changed ground?** On a cell that's been forbidden, the plant is left out, and the only sign is a shorter list of seedlings. On one that's been made 100, it's reported as a seedling, and drowns in the next season. SPEC.md says that nothing takes root on unsuitable ground.
 5. **Does rule 15 cover thin maps?** A path of 500 points and a radius of two cells, going from end to end each time, took 0.4 s on 40,000 by 100 cells and 2.1 s on 400,000 by 10. Those are 2.5 and 25 seasons. On 2,000 by 2,000 it took a third of a season.
 6. **Does rule 9 cover every crowd?** Put half of the plants, with crowns of 1 mm radius, in a square of 300 mm. Put the rest, as tall and with crowns of 1 km radius, on a circle of radius 1,000,304 mm around its center. A season took 0.8 s for 25,000 plants, 2.8 s for 50,000, 6.6 s for 100,000 and 3.5 s for 200,000, where README.md says that crowding is "a few times slower". With crowns of 10 m, 100,000 took 0.17 s. No real wood is like this, so I don't count it as a bug.
+
+## 2027-01-08, second review, at 7844997
+I found no new bug. The code hasn't changed since the review above, so its bug and its six questions are still open.
+
+### What I tried
+I looked at what that review didn't, mostly through a separate program that added the package with `stet add`.
+- **Light.** 153,000 readings in 600 random woods, with many ties and crowns of 1 mm to 1 km, against a comparison of every pair by another formula. All agreed, given the rounding in NOTES.md.
+- **Seed.** 200,000 seeds each at ranges of 2 mm, 1 m and 250 km reached the whole range and no farther, and the longer two fell evenly all around. Of two identical species, the first in the list won 98 runs of 200.
+- **Changes that shouldn't matter.** A wood grew the same when it was moved 497 km along both axes. So did 100 woods after a shift and its opposite, an empty path, and two overlapping clearings that were put back.
+- **Long runs.** A wood kept its numbers and its speed for 30,000 seasons, in 13 MB. After 300 seasons, another had plants in every decade of age, and was about as thick at its edges as in its middle.
+- **Crowds that grow.** In 400 random woods of up to 30 species and 60,000 scattered seeds, with a clearing, a flood and a putting back, nothing panicked. The slowest season took twice as long per plant as was usual.
+- **Other callers.** 30 woods came out the same in native code, JavaScript and WebAssembly. A report still put its plants back after a trip through JSON. The compiler refused six attempts to edit a landscape from outside. `stet release` passes, and the demonstration draws the same well-formed picture twice.
+
+### For the owner to decide
+The first four follow from rules or costs that README.md or NOTES.md gives. Lengths are in millimeters.
+1. **Should a seedling that can't live in the shade kill the saplings that can?** Stand 64 saplings (growth 100, full height 10,000, crown radius 2,000, tolerance 80) a meter apart, on 8 m by 8 m of soil under one tree with a crown radius of 10,000. All live through 50 seasons. Now add a fern in the open, 12.5 m from the trunk (growth and full height 1,500, crown radius 500, tolerance 30, 20 seeds, range 15,000), and forbid the ground between. No fern ever survives a season under the tree, yet 19 saplings die, in each of three runs. Three rules meet here: seed takes root in deep shade, a seedling has a season's growth in full light, and a plant casts shade in the season that it dies. So a sun-lover thins a forest floor that it could never grow on.
+2. **Should clearing a long path be as quick as forbidding it?** Scatter a million plants on 5 km by 5 km, in 2,000 by 2,000 cells, and take a winding path of radius 2,000 across it. With 20,000 points, `clear` took 58 s, and with 50,000, as a day's GPS track has, it took 141 s. Forbidding either path took 0.06 s, and a season 1.2 s. I don't count it as a bug, since README.md says that clearing compares each plant with each stretch, and no ticket asks for more than 500 points.
+3. **Should lost seed cost memory?** On 1,000 by 1,000 cells of 10 m, forbid all but one row, as for a tree of riverbanks. Scattering 100 million seeds gave 100,000 plants, and used 2.3 GB. The same seeds in 100 calls used 35 MB. README.md warns only that each seed that takes root is kept.
+4. **Is a millimeter fine enough for small plants?** With a growth of 1, a plant in 1% light was as tall after 100 seasons as one in full sun, at 101. With a growth of 3, it was 105 against 303, where 1% of the growth would give about 6. Light was up to 5 points from the exact figure for crowns of radius 10 to 99, and up to 87 for smaller ones. That matters for moss, or for a season of a week.
+5. **Should a wood outlast the program that grew it?** A caller can save a report and its plants as JSON, but not a Landscape, and no call makes one from saved plants. Felling all 543 plants of a wood and handing that report to a new landscape, with the same ground and species, brought back none, with no warning. The only way is to repeat every call from the same seed. SPEC.md doesn't ask for more, and README.md doesn't mention it.
