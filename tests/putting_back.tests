@@ -1,6 +1,8 @@
 // Putting felled plants back. The first six tests are the owner's cases.
 import random
-import thicket { Area, Cause, Cell, Death, Ground, Landscape, Plant, Point, Report, Species }
+import thicket {
+  Area, Cause, Cell, Death, Ground, GroundChange, Landscape, Plant, Point, Report, Species,
+}
 
 const tree = Species {
   name: "tree",
@@ -138,17 +140,82 @@ test "joined reports come back in order, and a plant that's in both comes back o
 
   report = land.put_back(Report { deaths: early.deaths + late.deaths })
   expect report.seedlings == land.plants
-  expect land.plants.map(plant => (plant.id, plant.age)) == [(0, 6), (1, 5), (2, 6)]
+  expect land.plants.map(plant => (plant.id, plant.age)) == [(0, 6), (1, 6), (2, 6)]
 }
 
-test "a report can bring a plant back again after it has died" {
-  var rng = random.new(1), land = three_trees(edit rng, Species { ..tree, lifespan: 12 })
-  before = land.plants
-  felled = land.clear(everywhere)
-  land.put_back(felled)
+// Grows a plant in the middle of the map, and fells it at age 5.
+fn fell_one(edit land: Landscape, edit rng: random.Rng) -> Report {
+  land.plant(0, middle, edit rng)
+  run(edit land, 5, edit rng)
+  land.clear(Area.circle(middle, 1_000))
+}
+
+test "a plant that came back and died of old age stays dead" {
+  var rng = random.new(1), land = bare(Species { ..tree, lifespan: 12 })
+  felled = fell_one(edit land, edit rng)
+  expect land.put_back(felled).seedlings.size == 1
   run(edit land, 7, edit rng)
-  expect land.plants.is_empty()
-  expect land.put_back(felled).seedlings == before
+  expect land.put_back(felled) == Report {} and land.plants.is_empty()
+}
+
+test "a plant that came back and was drowned or uprooted stays dead" {
+  var rng = random.new(1), land = bare()
+  felled = fell_one(edit land, edit rng)
+  land.put_back(felled)
+  (change, cause) = each((GroundChange.soil(100), Cause.drowning), (:forbid, :uprooted))
+  uprooted = land.change_ground(Area.circle(middle, 0), change).deaths
+  expect (uprooted + land.advance(edit rng).deaths).map(death => death.cause) == [cause]
+
+  land.change_ground(Area.circle(middle, 0), :soil(50))
+  expect land.put_back(felled) == Report {} and land.plants.is_empty()
+}
+
+test "a plant that was felled twice comes back only as it was the second time" {
+  var rng = random.new(1), land = bare()
+  early = fell_one(edit land, edit rng)
+  land.put_back(early)
+  run(edit land, 10, edit rng)
+  late = land.clear(Area.circle(middle, 1_000))
+  expect land.put_back(early) == Report {} and land.plants.is_empty()
+
+  deaths = each(early.deaths + late.deaths, late.deaths + early.deaths)
+  expect land.put_back(Report { deaths }).seedlings == [late.deaths[0].plant]
+  expect land.plants == [late.deaths[0].plant] and land.plants[0].age == 15
+}
+
+test "a copy's plant stays out, and doesn't shut out the one whose id it shares" {
+  var rng = random.new(1), land = bare(), other = copy land
+  other.plant(0, at(5_000, 5_000), edit rng)
+  run(edit other, 5, edit rng)
+  foreign = other.clear(everywhere)
+  own = fell_one(edit land, edit rng)
+  joined = Report { deaths: foreign.deaths + own.deaths }
+  expect joined.deaths.map(death => death.plant.id) == [0, 0]
+  expect land.put_back(foreign) == Report {} and land.plants.is_empty()
+
+  expect land.put_back(each(own, joined)).seedlings == [own.deaths[0].plant]
+  expect land.plants.map(plant => plant.position) == [middle]
+}
+
+test "a landscape and its copy can each undo a felling from before the copy" {
+  var rng = random.new(1), land = bare()
+  felled = fell_one(edit land, edit rng)
+  var twin = copy land
+  expect land.put_back(felled).seedlings == [felled.deaths[0].plant]
+  expect twin.put_back(felled).seedlings == land.plants and twin.plants == land.plants
+}
+
+test "a report isn't used up while its plant's cell is forbidden, but only once it's back" {
+  var rng = random.new(1), land = bare()
+  felled = fell_one(edit land, edit rng)
+  land.change_ground(Area.circle(middle, 0), :forbid)
+  expect land.put_back(felled) == Report {}
+
+  run(edit land, 3, edit rng)
+  land.change_ground(Area.circle(middle, 0), :soil(100))
+  expect land.put_back(felled).seedlings is [Plant { age: 5, .. }]
+  expect land.advance(edit rng).deaths is [Death { cause: :drowning, .. }]
+  expect land.put_back(felled) == Report {} and land.plants.is_empty()
 }
 
 test "a plant stays away while its cell is forbidden, and the rest come back" {
