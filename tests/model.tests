@@ -2,7 +2,9 @@
 // the rules. The model uses none of the package's own arithmetic.
 import math { pi }
 import random
-import thicket { Area, Cause, Cell, Ground, GroundChange, Landscape, Plant, Point, Report, Species }
+import thicket {
+  Area, Cause, Cell, Death, Ground, GroundChange, Landscape, Plant, Point, Report, Species,
+}
 import /textbook { line_reaches_rectangle }
 
 // The map is 4 by 3 cells of 2 m.
@@ -24,6 +26,10 @@ type Step =
   | clear(Shape)
   | change(Shape, GroundChange)
   | put_back(reports_ago: Few)
+  | put_back_mixture(seed: Int)
+  | fell_a_copy(seasons: Few)
+
+const everywhere = Shape.rectangle(Spot { x: 0, y: 0 }, Spot { x: 80, y: 60 })
 
 fn Spot.point(self) -> Point { Point { x: @x * 100, y: @y * 100 } }
 
@@ -192,13 +198,36 @@ fn check_books(before: Landscape, report: Report, after: Landscape, cells: [Cell
   }
 }
 
-// Takes a step, and returns the new plants that it added. It keeps the report of each clearing
-// and change to the ground, for later steps to put back.
+data History {
+  // The reports of clearings and changes to the ground, including those that copies made.
+  reports: List<Report> = [],
+  // The plants that this landscape has felled, until each felling is undone.
+  fellings: List<Plant> = [],
+}
+
+// Puts a report back, and checks that it undoes just the fellings that it lists, if they're on
+// soil.
+fn check_putting_back(edit land: Landscape, given: Report, cells: [Cell], edit history: History) {
+  before = land
+  report = land.put_back(given)
+  check_counts_and_map(before, report, land, cells)
+
+  returning = history.fellings.sorted_by(plant => plant.id).filter(plant => {
+    given.deaths.has(Death { plant, cause: :cleared }) and cell_under(cells, plant) != :forbidden
+  })
+
+  expect report == Report { seedlings: returning }
+  expect land.plants.filter(plant => returning.has(plant)) == returning
+  expect land.plants.filter(plant => not returning.has(plant)) == before.plants
+  history.fellings.retain(plant => not returning.has(plant))
+}
+
+// Takes a step, and returns the new plants that it added.
 fn take_step(
   edit land: Landscape,
   step: Step,
   edit cells: [Cell],
-  edit reports: List<Report>,
+  edit history: History,
   edit rng: random.Rng,
 ) -> List<Plant> {
   before = land
@@ -240,7 +269,8 @@ fn take_step(
       felled = before.plants.filter(plant => reaches(area, plant.position, 1))
       expect report.deaths.map(death => death.plant) == felled
       expect report.deaths.all(death => death.cause == :cleared)
-      reports.push(report)
+      history.reports.push(report)
+      history.fellings.extend(felled)
       []
     }
     :change(shape, change) => {
@@ -254,35 +284,50 @@ fn take_step(
       uprooted = before.plants.filter(plant => cell_under(cells, plant) == :forbidden)
       expect report.deaths.map(death => death.plant) == uprooted
       expect report.deaths.all(death => death.cause == :uprooted)
-      reports.push(report)
+      history.reports.push(report)
       []
     }
     :put_back(reports_ago) => {
-      if reports.is_empty() { return [] }
-      earlier = reports[reports.size - 1 - reports_ago % reports.size]
-      report = land.put_back(earlier)
-      check_counts_and_map(before, report, land, cells)
+      count = history.reports.size
+      if count == 0 { return [] }
+      earlier = history.reports[count - 1 - reports_ago % count]
+      check_putting_back(edit land, earlier, cells, edit history)
+      []
+    }
+    :put_back_mixture(seed) => {
+      // It has entries from all of the reports, in any order, with some left out and some repeated.
+      var mixer = random.new(seed)
+      entries = history.reports.flat_map(report => report.deaths + report.deaths)
+      var deaths = entries.filter(_ => mixer.chance(0.5))
+      mixer.shuffle(edit deaths)
+      check_putting_back(edit land, Report { deaths }, cells, edit history)
+      []
+    }
+    :fell_a_copy(seasons) => {
+      // The copy undoes some of the same fellings, and gives the next ids to plants of its own.
+      var other = copy land, its_history = copy history
+      for its_step in [
+        Step.put_back_mixture(seasons),
+        :scatter(0, 6),
+        :advance(seasons % 3),
+        :clear(everywhere),
+      ] {
+        _ = take_step(edit other, its_step, edit cells, edit its_history, edit rng)
+      }
 
-      felled = earlier.deaths.filter(death => death.cause == :cleared).map(death => death.plant)
-      returning = felled.filter(plant => {
-        cell_under(cells, plant) != :forbidden and before.plants.all(other => other.id != plant.id)
-      })
-
-      expect report == Report { seedlings: returning }
-      expect land.plants.filter(plant => returning.has(plant)) == returning
-      expect land.plants.filter(plant => not returning.has(plant)) == before.plants
+      history.reports = its_history.reports
       []
     }
   }
 }
 
 fn play(steps: [Step], seed: Int) -> List<Plant> {
-  var rng = random.new(seed), ids = Set<Int>(), reports = List<Report>()
+  var rng = random.new(seed), ids = Set<Int>(), history = History {}
   var cells = List.filled_by(columns * rows, _ => random_cell(edit rng))
   species = List.filled_by(3, _ => random_species(edit rng))
   var land = Landscape(Ground(columns, cell_size, cells), species)
   for step in steps {
-    for seedling in take_step(edit land, step, edit cells, edit reports, edit rng) {
+    for seedling in take_step(edit land, step, edit cells, edit history, edit rng) {
       expect not ids.has(seedling.id)
       ids.add(seedling.id)
     }
@@ -308,7 +353,6 @@ test "crowded landscapes follow the model, and a seed repeats its landscape" {
 }
 
 test "crowded landscapes follow the model through a flood, a drought and a road" {
-  everywhere = Shape.rectangle(Spot { x: 0, y: 0 }, Spot { x: 80, y: 60 })
   road = Shape.path([Spot { x: -10, y: 5 }, Spot { x: 30, y: 15 }, Spot { x: 50, y: 70 }], 2)
   var steps: List<Step> = [:scatter(0, 12), :scatter(1, 12), :scatter(2, 12), :advance(2)]
   for amount in [40, -90, 50] {
@@ -335,4 +379,14 @@ test "crowded landscapes follow the model when clearings are put back late, and 
   steps.extend([:change(road, :soil(50)), :put_back(4), :advance(3)])
   seed = each(0..20)
   expect play(steps, seed) == play(steps, seed)
+}
+
+test "crowded landscapes follow the model when old reports and those of copies are mixed in" {
+  var steps = List<Step>()
+  for round in 0..6 {
+    steps.extend([:fell_a_copy(round), :scatter(round % 3, 12), :advance(1), :clear(everywhere)])
+    steps.extend([:put_back_mixture(round), :advance(round % 3)])
+  }
+
+  _ = play(steps, each(0..20))
 }
