@@ -1,9 +1,7 @@
 # Notes
 
 ## Open questions about the spec
-- **Should a plant come back to ground that's been forbidden since it was felled?** It doesn't, since rule 3 outranks the ticket. The rest of the report comes back, and that plant can follow once its cell is soil again.
-- **Is coming back a way of taking root?** Today it isn't, though the report calls the plants seedlings. So one comes back to soil that's become wrong for it, and suffers there like any standing plant. Otherwise rule 16 would fail in a flooded wood.
-- **Should a report be used up?** Today it isn't, since the landscape keeps no history. If a plant came back and has since died or been felled again, the old report brings it back once more, with the age and stress that it had then. Nor can the landscape always tell another landscape's report from its own, so a stranger could come in under a dead plant's id. Stopping either means keeping a record of every felled plant for good.
+None.
 
 ## Rules that must always hold
 1. Each species' count equals its previous count, plus its seedlings, minus its deaths.
@@ -22,8 +20,10 @@
 14. A wood whose ground is never changed grows just as it did before the ground could be changed, from the same random numbers, and as quickly.
 15. Changing the ground along a path of 500 points, a few cells wide, across four million cells with 100,000 plants, takes about as long as a season, or less.
 16. Clearing an area and putting it straight back leaves the landscape as it was, and it then grows the same from the same random numbers.
-17. Putting plants back changes no living plant and no cell. Only cleared plants come back, each as it was when it was felled, and in its old place in the order.
+17. Putting plants back changes no living plant and no cell. A plant comes back only as this landscape last felled it, at most once for each felling, and in its old place in the order. One that has died in any other way never returns.
 18. Putting back 20,000 plants in a wood of 100,000 takes less time than a season.
+19. A felled plant can always come back while its cell is soil, whatever has happened since. That isn't taking root, so the soil may be wrong for it.
+20. Plants that are away don't slow a season, and those that died in other ways cost nothing.
 
 ## Other rules
 - Each plant draws a vigor from 75% to 100% when it takes root. That scales its growth and its full height.
@@ -39,5 +39,4 @@
 - An overlap is rounded up to the area of a crown of 1 mm radius. So a crown that small counts as wholly covered by any that overlaps it.
 - Only the stem needs suitable ground. A crown may hang over forbidden ground or the map's edge.
 - A seed that lands off the map or on unsuitable ground is lost, and counts as neither a seedling nor a death.
-- If a report lists a plant as cleared twice, as one joined from several may, the first entry that can come back is used.
-- `put_back` passes over a plant that can't be this landscape's: one with an id that it hasn't given, a species that it doesn't have, a place off its map, or a size, age, lifespan or stress that the species doesn't allow. Until the ground is first changed, it also passes over one that's under stress or on the wrong soil.
+- An entry counts by what it says, and not by which report it's in. So if a plant is put back and felled again before a season has passed, either report brings it back, once.

@@ -56,7 +56,7 @@ demo/main.stet grows four species along a stream, fells part of the wood, lays a
 | `plants` | The living plants, each with its `id`, `species`, `position`, `height`, `crown_radius`, `age`, `light` and `stress`. |
 | `count(species)` | The number of living plants of a species. |
 
-`scatter`, `advance`, `clear`, `put_back` and `change_ground` return a Report. It lists the `seedlings` and the `deaths`, and has `seedling_count(species)` and `death_count(species)`. Each death has the plant and its cause, which is `:old_age`, `:drought`, `:drowning`, `:shade`, `:cleared` or `:uprooted`. The landscape keeps no history, so keep the reports if you want one.
+`scatter`, `advance`, `clear`, `put_back` and `change_ground` return a Report. It lists the `seedlings` and the `deaths`, and has `seedling_count(species)` and `death_count(species)`. Each death has the plant and its cause, which is `:old_age`, `:drought`, `:drowning`, `:shade`, `:cleared` or `:uprooted`. The landscape remembers only the felled plants that are still away, so keep the reports if you want a history.
 
 ## Areas
 An area includes its edge, may reach off the map, and is exact at any size.
@@ -86,10 +86,10 @@ Each plant comes back as it was when it was felled, with its id, size, age and s
 
 Only deaths whose cause is `:cleared` count, and the report's seedlings are ignored. The new report has no deaths. Its `seedlings` are the plants that came back, in the order of `plants`, even though they're grown. These are left out, and the rest still come back:
 - A plant whose cell is now forbidden. Hand the report back again once that's soil. One whose soil has only become too dry or too wet does come back, and is stressed there like any other.
-- A plant whose id is among the living, so a second call does nothing to those that are standing.
-- A plant that can't have been this landscape's, such as one with an id that it hasn't given yet.
+- A plant that isn't away any more. Each felling can be undone once, so a second call does nothing, and a plant that came back and then died stays dead.
+- An entry that isn't exactly as this landscape last felled that plant, such as one from an earlier felling or another landscape. It doesn't shut out the true entry.
 
-The landscape doesn't remember what it felled, so give it only its own reports, and drop one when its plants are back. An old report will bring back a plant that has died since, as it was in that report.
+Only what an entry says counts, so reports can be joined in any order, split or saved. A copy of a landscape can undo the fellings from before it was copied, whatever the original does.
 
 ## Changing the ground
 ```stet

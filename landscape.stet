@@ -21,6 +21,8 @@ pub type Landscape {
   pub readonly species: List<Species>,
   // The living plants, in the order that they took root.
   pub readonly plants: List<Plant>,
+  // The plants that have been felled and not put back, by id, each as it was when it was felled.
+  away: Map<Int, Plant> = Map(),
   next_id: Int,
   // Until the ground is first changed, a season needn't look at the soil under each plant. On a map
   // of millions of cells, that would make it about 7% slower.
@@ -55,6 +57,9 @@ pub type Landscape {
   }
 
 spec fn Landscape.has_given(self, id: Int) -> Bool { 0 <= id < @next_id }
+
+// Whether this landscape felled a plant just as it is here, and hasn't put it back since.
+spec fn Landscape.is_away(self, plant: Plant) -> Bool { @away.get(plant.id) == plant }
 
 // Whether each of these seedlings has an id that no plant had before, and that none can have again.
 spec fn Landscape.gave_new_ids(self, before: Landscape, seedlings: [Plant]) -> Bool {
@@ -218,11 +223,14 @@ pub fn Landscape.clear(edit self, area: Area) -> ignorable Report uses nothing {
   claim every death in result.deaths { death.cause == :cleared and area.has(death.plant.position) }
   claim dead_plants(result.deaths) == (old @plants).filter(plant => area.has(plant.position))
 
-  kill_where(edit @plants, :cleared, plant => area.has(plant.position))
+  report = kill_where(edit @plants, :cleared, plant => area.has(plant.position))
+  @away.reserve(report.deaths.size)
+  for death in report.deaths { @away[death.plant.id] = death.plant }
+  report
 }
 
 // Puts back the plants that a report records as cleared, each as it was when it was felled, and
-// returns them as seedlings. It passes over one that's standing already, or that can't stand here.
+// returns them as seedlings. It passes over one that isn't away, or whose cell is forbidden.
 pub fn Landscape.put_back(edit self, report: Report) -> ignorable Report uses nothing {
   claim result.accounts_for(old @plants, @plants) and result.deaths.is_empty()
   claim every kind: Size { @is_balanced(old self, result, kind) } by {
@@ -230,32 +238,30 @@ pub fn Landscape.put_back(edit self, report: Report) -> ignorable Report uses no
     counts_balance(result, old @plants, @plants, kind)
   }
 
-  // Nothing changes but that the seedlings join the living plants, which are always in id order.
-  claim identical(self, Landscape { ..old self, plants: @plants })
+  // The seedlings join the living plants, which are always in id order.
+  claim identical(self, Landscape { ..old self, plants: @plants, away: @away })
   claim is_permutation(@plants, old @plants + result.seedlings) and is_in_id_order(result.seedlings)
 
   // Only cleared plants come back, just as they were, and none that can stand here is left out.
-  claim every plant in result.seedlings { report.deaths.has(Death { plant, cause: :cleared }) }
-  claim every death in report.deaths {
-    if death.cause == :cleared and @could_have(death.plant) {
-      any plant in @plants { plant.id == death.plant.id }
-    }
+  claim every plant: Plant {
+    result.seedlings.has(plant)
+      == (report.deaths.has(Death { plant, cause: :cleared })
+        and (old self).is_away(plant)
+        and not is_forbidden(plant, @ground))
   }
 
-  var ids = Set.of(@plants.map(plant => plant.id)), seedlings = List<Plant>()
-  for at, death in report.deaths {
-    invariant (@plants + seedlings).all_distinct(plant => plant.id)
-    invariant every id: Int {
-      ids.has(id) == (@plants + seedlings).any(plant => plant.id == id)
+  var seedlings = List<Plant>()
+  for Death { plant, cause } in report.deaths {
+    if cause != :cleared or @away.get(plant.id) != plant or is_forbidden(plant, @ground) {
+      continue
     }
 
-    invariant every done in report.deaths[..at] {
-      if done.cause == :cleared and @could_have(done.plant) { ids.has(done.plant.id) }
-    }
-
-    if death.cause != :cleared or not @can_hold(death.plant) { continue }
-    if ids.add(death.plant.id) { seedlings.push(death.plant) }
+    @away.swap_remove(plant.id)
+    seedlings.push(plant)
   }
+
+  // Otherwise a large clearing would go on taking memory long after it was undone.
+  if seedlings.size > @away.size { @away.shrink_to_fit() }
 
   // Ids rise in the order that plants take root, so they give each its old place.
   @plants.extend(seedlings)
@@ -263,28 +269,6 @@ pub fn Landscape.put_back(edit self, report: Report) -> ignorable Report uses no
   sort_by_id(edit seedlings)
   proof roll_ignores_order(old @plants, seedlings, @plants)
   Report { seedlings }
-}
-
-// Whether a plant meets all that a landscape claims of each of its living plants.
-spec fn Landscape.could_have(self, plant: Plant) -> Bool {
-  @has_given(plant.id)
-    and is_in_its_span(plant, @species)
-    and @ground.cell_at(plant.position) is some(:soil(_))
-    and (@is_ground_changed or (is_well_rooted(plant, @species, @ground) and plant.stress == 0))
-}
-
-// Whether a plant could be standing here. One that this landscape felled only fails if its cell is
-// now forbidden. The other tests are for a report that was made by hand or by another landscape.
-fn Landscape.can_hold(self, plant: Plant) -> Bool {
-  claim result == @could_have(plant)
-
-  habits = @species.get(plant.species) else return false
-  if not (0 <= plant.id < @next_id and plant.could_be_living(habits)) { return false }
-  match habits.objection(@ground, plant.position) {
-    some(:off_map | :forbidden) => false
-    some(:too_dry | :too_wet) => @is_ground_changed
-    none => @is_ground_changed or plant.stress == 0
-  }
 }
 
 // Changes each cell that an area touches, and uproots the plants whose stems that leaves on

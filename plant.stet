@@ -144,15 +144,6 @@ internal fn Plant.fate(self, habits: Species, ground: Ground) -> Cause? {
   none
 }
 
-// Whether a living plant of this species could have this age, lifespan, size and stress.
-internal fn Plant.could_be_living(self, habits: Species) -> Bool {
-  0 <= @age < @lifespan
-    and habits.lifespan - habits.lifespan / 3 <= @lifespan <= habits.lifespan
-    and @height <= percent_of(habits.full_height, @vigor)
-    and @crown_radius == crown_radius_at(habits, @height)
-    and 0 <= @stress <= habits.endurance
-}
-
 // Rounds up, so that the smallest plants still grow.
 fn percent_of(amount: Extent, percent: Percent) -> Int { (amount * percent).ceil_div(100) }
 

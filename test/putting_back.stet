@@ -1,5 +1,6 @@
-// Checks that putting back 20,000 plants in a wood of 100,000 takes less time than a season. No
-// claim says that, since inserting the plants one at a time gets the same answers.
+// Checks that putting back 20,000 plants in a wood of 100,000 takes less time than a season, and
+// that plants that are away don't slow a season. No claim says that, since slow code gets the same
+// answers.
 import random
 import thicket { Area, Ground, Landscape, Point, Species }
 
@@ -44,6 +45,30 @@ fn is_quick(is_shuffled: Bool) -> Bool {
   false
 }
 
+// The wood is small, so that even one pass over the million that are away would show.
+fn seasons_ignore_the_felled() -> Bool {
+  bare = Landscape(Ground(1, width, [:soil(50)]), [tree])
+  var cleared = copy bare, rng = random.new(1)
+  cleared.scatter(0, 1_000_000, edit rng)
+  cleared.clear(Area.circle(Point { x: 0, y: 0 }, 2 * width))
+  for _ in 0..3 {
+    (usual, taken) = (time_of_seasons(copy bare), time_of_seasons(copy cleared))
+    if taken < usual * 2 { return true }
+    Console.print("Seasons took {taken.ms()} ms after a clearing, against {usual.ms()}")
+  }
+
+  false
+}
+
+fn time_of_seasons(take land: Landscape) -> Duration {
+  var rng = random.new(1)
+  land.scatter(0, 500, edit rng)
+  time_of(() => {
+    for _ in 0..40 { land.advance(edit rng) }
+  })
+}
+
 fn main() -> u8 {
-  if is_quick(is_shuffled: false) and is_quick(is_shuffled: true) { 0 } else { 1 }
+  results = [is_quick(is_shuffled: false), is_quick(is_shuffled: true), seasons_ignore_the_felled()]
+  if results.has(false) { 1 } else { 0 }
 }

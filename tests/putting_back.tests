@@ -262,7 +262,7 @@ test "an earlier copy of a landscape doesn't take a plant whose id it has yet to
   expect earlier.plant(0, middle, edit rng).id == newcomer.id
 }
 
-test "a plant that its species or the map rules out is passed over" {
+test "an entry that differs at all from the felled plant is passed over" {
   var rng = random.new(1), land = three_trees(edit rng, Species { ..tree, endurance: 2 })
   land.change_ground(everywhere, :shift(1))
   real = land.clear(everywhere).deaths[0].plant
@@ -278,6 +278,14 @@ test "a plant that its species or the map rules out is passed over" {
     Plant { ..real, lifespan: Int.max_value() },
     Plant { ..real, stress: -1 },
     Plant { ..real, stress: 3 },
+    // These could have grown here, but didn't.
+    Plant { ..real, id: 1 },
+    Plant { ..real, position: at(5_001, 5_000) },
+    Plant { ..real, age: 4 },
+    Plant { ..real, light: 99 },
+    Plant { ..real, vigor: 100 },
+    Plant { ..real, lifespan: 300 },
+    Plant { ..real, stress: 1 },
   )
 
   expect land.put_back(cleared(forged)) == Report {} and land.plants.is_empty()
