@@ -1,0 +1,92 @@
+// Checks that forbidding 10,000 cells one at a time, among 100,000 plants, is quick. No claim says
+// that, since going through every plant in each call gets the same answers.
+import random
+import thicket { Area, BadGround, Cell, Ground, GroundChange, Landscape, Point, Species }
+
+const tree = Species {
+  name: "tree",
+  growth: 20_000,
+  full_height: 20_000,
+  full_crown_radius: 4_000,
+  seeds_per_season: 0.5,
+  seed_range: 30_000,
+  lifespan: 60,
+  shade_tolerance: 80,
+}
+
+data Timing { taken: Duration, allowed: Duration }
+
+fn time_of(call: fn()) -> Duration {
+  start = Clock.monotonic()
+  call()
+  Clock.monotonic() - start
+}
+
+fn five_seasons(take land: Landscape) -> Duration {
+  var rng = random.new(1)
+  time_of(() => { land.advance(edit rng) }) * 5
+}
+
+// It's timed up to three times, since the machine may be busy for a while.
+fn is_quick(name: Str, measure: fn() -> Timing fails BadGround) -> Bool {
+  for _ in 0..3 {
+    Timing { taken, allowed } = measure()
+    Console.print("{name} took {taken.ms()} ms, of {allowed.ms()} allowed")
+    if taken <= allowed { return true }
+  }
+
+  false
+}
+
+// The first twentieth of its rows are a lake.
+fn wood(columns: Int = 2_000, rows: Int = 2_000, cell_size: Int = 750) -> Landscape {
+  count = columns * rows
+  cells = List.filled_by(count, at => if at < count / 20 { Cell.forbidden } else { Cell.soil(50) })
+  var land = Landscape(Ground(columns, cell_size, cells), [tree]), rng = random.new(1)
+  land.scatter(0, 105_000, edit rng)
+  land
+}
+
+// The first corners of 100 by 100 cells, starting from this column and row.
+fn block(first: Int) -> List<Point> {
+  List.filled_by(10_000, at => Point { x: (first + at % 100) * 750, y: (first + at / 100) * 750 })
+}
+
+fn change_each(edit land: Landscape, corners: [Point], change: GroundChange) -> Duration {
+  size = land.ground.cell_size
+  time_of(() => {
+    for corner in corners {
+      cell = Area.rectangle(corner, Point { x: corner.x + size - 1, y: corner.y + size - 1 })
+      for death in land.change_ground(Area.circle(corner, 0), change).deaths {
+        if death.cause != :uprooted or not cell.has(death.plant.position) {
+          panic("a call reported more than its own cell's plants")
+        }
+      }
+    }
+  })
+}
+
+fn forbid_the_lake_again() -> Timing {
+  var land = wood()
+  before = land
+  taken = change_each(edit land, block(0), :forbid)
+  if land.plants != before.plants or land.ground != before.ground { panic("the wood changed") }
+  Timing { taken, allowed: change_each(edit land, block(0), :soil(50)) * 2 }
+}
+
+fn forbid_a_new_lake() -> Timing {
+  var land = wood(), twin = copy land
+  taken = change_each(edit land, block(500), :forbid)
+  whole = Area.rectangle(Point { x: 375_000, y: 375_000 }, Point { x: 449_999, y: 449_999 })
+  twin.change_ground(whole, :forbid)
+  if land.plants != twin.plants or land.ground != twin.ground { panic("one call does otherwise") }
+  Timing { taken, allowed: five_seasons(land) }
+}
+
+fn main() -> u8 {
+  results = [
+    is_quick("The old lake", forbid_the_lake_again),
+    is_quick("A new lake", forbid_a_new_lake),
+  ]
+  if results.has(false) { 1 } else { 0 }
+}
