@@ -83,10 +83,51 @@ fn forbid_a_new_lake() -> Timing {
   Timing { taken, allowed: five_seasons(land) }
 }
 
+fn random_corner(ground: Ground, edit rng: random.Rng) -> Point {
+  size = ground.cell_size
+  Point { x: rng.below(ground.columns) * size, y: rng.below(ground.rows) * size }
+}
+
+// What else the user does between one cell and the next.
+type Habit = nothing | planting | undoing_clearings
+
+// Forbids cells that are drawn from all over a map.
+fn forbid_at_random(take land: Landscape, habit: Habit) -> Timing {
+  var rng = random.new(2), taken = 0s
+  allowed = five_seasons(copy land)
+  for done in 0..10_000 {
+    taken += change_each(edit land, [random_corner(land.ground, edit rng)], :forbid)
+    if taken > allowed { break }
+
+    spot = random_corner(land.ground, edit rng)
+    match habit {
+      :nothing => {}
+      :planting => _ = land.plant(0, spot, edit rng) catch _ {}
+      :undoing_clearings => if done % 100 == 0 {
+        land.put_back(land.clear(Area.circle(spot, 10_000)))
+      }
+    }
+  }
+
+  Timing { taken, allowed }
+}
+
 fn main() -> u8 {
-  results = [
+  var results: List<Bool> = [
     is_quick("The old lake", forbid_the_lake_again),
     is_quick("A new lake", forbid_a_new_lake),
   ]
+
+  for habit in Habit.all {
+    results.push(is_quick("Cells with {habit} between", () => forbid_at_random(wood(), habit)))
+  }
+
+  // On the last map, a quarter of the cells have a plant.
+  for (columns, rows, size) in [(1, 600_000, 750), (600_000, 1, 750), (600, 600, 2_500)] {
+    results.push(is_quick("Cells of {columns} by {rows}", () => {
+      forbid_at_random(wood(columns, rows, size), :nothing)
+    }))
+  }
+
   if results.has(false) { 1 } else { 0 }
 }
