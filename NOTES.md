@@ -1,7 +1,7 @@
 # Notes
 
 ## Open questions about the spec
-None.
+- **Does rule 21 cover a map so coarse that nearly every cell has a plant?** A call that uproots one has to close the gap in `plants`, so 10,000 such calls take five to seven seasons, or more if the seasons are quick ones. Doing better means that `plants` can't be a plain list in order, which would change every caller.
 
 ## Rules that must always hold
 1. Each species' count equals its previous count, plus its seedlings, minus its deaths.
@@ -24,6 +24,7 @@ None.
 18. Putting back 20,000 plants in a wood of 100,000 takes less time than a season.
 19. A felled plant can always come back while its cell is soil, whatever has happened since. That isn't taking root, so the soil may be wrong for it.
 20. Plants that are away don't slow a season, and those that died in other ways cost nothing.
+21. Among 100,000 plants, forbidding 10,000 cells one at a time takes no longer than five seasons. Cells that are forbidden already are about as quick as making soil.
 
 ## Other rules
 - Each plant draws a vigor from 75% to 100% when it takes root. That scales its growth and its full height.

@@ -152,12 +152,15 @@ spec fn Ground.square_under(self, point: Point) -> Rectangle {
   Rectangle { low, high: Point { x: low.x + @cell_size - 1, y: low.y + @cell_size - 1 } }
 }
 
-// Changes each cell that an area touches, just once.
-internal fn Ground.change(edit self, area: Area, change: GroundChange) {
+// Changes each cell that an area touches, just once. Returns a rectangle around the soil that it
+// forbade, if there was any.
+internal fn Ground.change(edit self, area: Area, change: GroundChange) -> ignorable Rectangle? {
   claim @is_changed_from(old self, area, change)
 
   whole_map = Block { left: 0, right: @columns, top: 0, bottom: @rows }
-  @change_block(whole_map, area.pieces(), change)
+  var lost: Rectangle? = none
+  @change_block(whole_map, area.pieces(), change, edit lost)
+  lost
 }
 
 // The cells in columns `left..right` of rows `top..bottom`.
@@ -169,7 +172,13 @@ const small_block = 32
 
 // Halves a block until it's small, and passes down only the pieces that touch it. So a cell is only
 // compared with the parts of a path that come near it, and no cell is reached twice.
-fn Ground.change_block(edit self, block: Block, pieces: [Piece], change: GroundChange) {
+fn Ground.change_block(
+  edit self,
+  block: Block,
+  pieces: [Piece],
+  change: GroundChange,
+  edit lost: Rectangle?,
+) {
   require block.right <= @columns, block.bottom <= @rows
   decreases (block.right - block.left) + (block.bottom - block.top)
   claim terminates
@@ -197,17 +206,23 @@ fn Ground.change_block(edit self, block: Block, pieces: [Piece], change: GroundC
   if near.is_empty() { return }
 
   if (right - left) * (bottom - top) <= small_block {
-    @change_cells(block, near, change)
+    @change_cells(block, near, change, edit lost)
   } else {
     (first, second) = block.halves()
 
     // allow(deep-input): each level halves the block
-    @change_block(first, near, change)
-    @change_block(second, near, change)
+    @change_block(first, near, change, edit lost)
+    @change_block(second, near, change, edit lost)
   }
 }
 
-fn Ground.change_cells(edit self, block: Block, pieces: [Piece], change: GroundChange) {
+fn Ground.change_cells(
+  edit self,
+  block: Block,
+  pieces: [Piece],
+  change: GroundChange,
+  edit lost: Rectangle?,
+) {
   require block.right <= @columns, block.bottom <= @rows
   claim @is_done_before(block.bottom, 0, old self, block, pieces, change)
 
@@ -218,6 +233,7 @@ fn Ground.change_cells(edit self, block: Block, pieces: [Piece], change: GroundC
       square = @outline(Block { left: column, right: column + 1, top: row, bottom: row + 1 })
       if pieces.any(piece => piece.touches(square)) {
         at = row * @columns + column
+        if change == :forbid and @cells[at] != :forbidden { lost = square.union(lost else square) }
         @cells[at] = change.applied_to(@cells[at])
       }
     }

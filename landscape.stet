@@ -9,12 +9,13 @@ import ./light {
   fair_light_ignores_order, fair_light_spares_the_taller, has_fair_light, only_the_overtopped_lose,
   share_light,
 }
-import ./plant { Cause, Plant, is_in_id_order, sort_by_id, sprout }
+import ./plant { Cause, Plant, is_in_id_order, remove_doomed, sort_by_id, sprout }
 import ./report {
   Death, Report, counts_balance, dead_plants, roll, roll_ignores_order, roll_of_dead,
 }
 import ./seed { Seed, seed_of, seeds_all_over, seeds_of }
 import ./species { Species, Unsuitable }
+import ./stems { StemIndex }
 
 pub type Landscape {
   pub readonly ground: Ground,
@@ -23,6 +24,8 @@ pub type Landscape {
   pub readonly plants: List<Plant>,
   // The plants that have been felled and not put back, by id, each as it was when it was felled.
   away: Map<Int, Plant> = Map(),
+  // Finds the plants to uproot. It lists those that are away too, since they may come back.
+  index: StemIndex = StemIndex.empty(),
   next_id: Int,
   // Until the ground is first changed, a season needn't look at the soil under each plant. On a map
   // of millions of cells, that would make it about 7% slower.
@@ -202,6 +205,7 @@ pub fn Landscape.advance(edit self, edit rng: random.Rng) -> ignorable Report us
   proof fair_light_ignores_order(survivors + dead_plants(deaths), standing)
   proof fair_light_spares_the_taller(survivors + dead_plants(deaths))
   @plants = survivors
+  @index = StemIndex.empty()  // It would go on listing the dead.
   Report { seedlings, deaths }
 }
 
@@ -297,12 +301,22 @@ pub fn Landscape.change_ground(edit self, area: Area, change: GroundChange) -> i
     }
   }
 
-  @ground.change(area, change)
+  lost = @ground.change(area, change)
   @is_ground_changed = true
+  bounds = lost else return Report {}
 
-  // Skipping the plants keeps it cheap to set a whole map's wetness one cell at a time.
-  if change != :forbid { return Report {} }
-  kill_where(edit @plants, :uprooted, plant => is_forbidden(plant, @ground))
+  // Over this much of the map, it's quicker to go through all of the plants than to look them up.
+  if bounds.area() > @ground.width() * @ground.depth() / 10 {
+    return kill_where(edit @plants, :uprooted, plant => is_forbidden(plant, @ground))
+  }
+
+  if @index.is_worth_rebuilding(@plants.size + @away.size) {
+    @index = StemIndex(@plants + @away.values(), @next_id, @ground)
+  }
+
+  ids = @index.search(@plants, bounds)
+  uprooted = remove_doomed(edit @plants, ids, plant => is_forbidden(plant, @ground))
+  Report { deaths: uprooted.map(plant => Death { plant, cause: :uprooted }) }
 }
 
 // Asks about each plant only once, since that's slow for a long path.

@@ -44,6 +44,41 @@ pub fn sort_by_id(edit plants: [Plant]) {
   plants.sort_by_int(plant => plant.id)
 }
 
+// Removes and returns the doomed plants, all of which are among these ids. The survivors between
+// them are moved in whole runs, which is several times as fast as `retain`.
+pub fn remove_doomed(
+  edit plants: List<Plant>,
+  ids: [Int],
+  is_doomed: pure fn(Plant) -> Bool,
+) -> List<Plant> {
+  proved require is_in_id_order(plants), ids.is_sorted()
+  proved require every plant in plants {
+    if is_doomed(plant) { ids.has(plant.id) }
+  }
+
+  claim plants == (old plants).filter(plant => not is_doomed(plant))
+  claim result == (old plants).filter(plant => is_doomed(plant))
+
+  var removed = List<Plant>(), done = 0
+  for id in ids {
+    at = done + plants[done..].partition_point(plant => plant.id < id)
+    if at == plants.size or not is_doomed(plants[at]) { continue }
+    move_back(edit plants, done, at, removed.size)
+    removed.push(plants[at])
+    done = at + 1
+  }
+
+  move_back(edit plants, done, plants.size, removed.size)
+  plants.truncate(plants.size - removed.size)
+  removed
+}
+
+fn move_back(edit plants: [Plant], start: Int, end: Int, gap: Int) {
+  require 0 <= gap <= start <= end <= plants.size
+
+  if gap > 0 { plants.copy_items(start, start - gap, end - start) }
+}
+
 pub type Cause = old_age | shade | cleared | uprooted | drought | drowning
 
 // The next four functions state the rules of a plant's life for claims. They share no arithmetic

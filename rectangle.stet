@@ -12,6 +12,17 @@ pub fn Rectangle.between(corner: Point, opposite: Point) -> Rectangle {
 
 pub fn Rectangle.at(point: Point) -> Rectangle { Rectangle { low: point, high: point } }
 
+// The number of whole points in it.
+pub fn Rectangle.area(self) -> Int { (@high.x - @low.x + 1) * (@high.y - @low.y + 1) }
+
+// The smallest rectangle that has both.
+pub fn Rectangle.union(self, other: Rectangle) -> Rectangle {
+  Rectangle {
+    low: Point { x: min(@low.x, other.low.x), y: min(@low.y, other.low.y) },
+    high: Point { x: max(@high.x, other.high.x), y: max(@high.y, other.high.y) },
+  }
+}
+
 // The rectangle's nearest point to another, which is that point itself if it's inside.
 pub fn Rectangle.nearest_to(self, point: Point) -> Point {
   Point { x: point.x.clamp(@low.x, @high.x), y: point.y.clamp(@low.y, @high.y) }
@@ -24,7 +35,7 @@ pub fn Rectangle.touches(self, other: Rectangle) -> Bool {
     and other.low.y <= @high.y
 }
 
-pub spec fn Rectangle.has(self, point: Point) -> Bool {
+pub fn Rectangle.has(self, point: Point) -> Bool {
   @low.x <= point.x <= @high.x and @low.y <= point.y <= @high.y
 }
 

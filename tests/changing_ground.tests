@@ -1,6 +1,8 @@
 // The owner's cases for paths, changes to the ground and plants on the wrong soil.
 import random
-import thicket { Area, Cause, Cell, Death, Ground, Landscape, Percent, Plant, Point, Species }
+import thicket {
+  Area, Cause, Cell, Death, Ground, Landscape, Percent, Plant, Point, Report, Species,
+}
 
 const tree = Species {
   name: "tree",
@@ -205,4 +207,31 @@ test "a plant on the wrong soil drops no seed, and seeds again as soon as the so
   for _ in 0..2 { expect land.advance(edit rng).seedlings.is_empty() }
   set_wetness(edit land, 50)
   expect not land.advance(edit rng).seedlings.is_empty()
+}
+
+// It takes a few dozen small changes between seasons before the plants are looked up by place.
+test "in a long run of small edits, each uproots just the plants on its cells" (seed: Int) {
+  var rng = random.new(seed), felled = Report {}
+  (columns, rows) = each((12, 8), (8, 12))
+  ground = Ground(columns, 3, List.filled(columns * rows, Cell.soil(50)))
+  var land = Landscape(ground, [Species { ..tree, lifespan: 3, shade_tolerance: 100 }])
+  land.scatter(0, 150, edit rng)
+  for _ in 0..200 {
+    point = at(rng.below(ground.width()), rng.below(ground.depth()))
+    area = Area.circle(point, rng.below(3))
+    match rng.below(100) {
+      0 => land.advance(edit rng)
+      1..=5 => land.scatter(0, 10, edit rng)
+      6..=15 => felled.deaths.append(land.clear(area).deaths)
+      16..=20 => land.put_back(felled)
+      21..=50 => land.change_ground(area, :soil(50))
+      else => {
+        before = land.plants
+        deaths = land.change_ground(area, :forbid).deaths
+        doomed = before.filter(plant => land.ground.cell_at(plant.position) == :forbidden)
+        expect deaths == doomed.map(plant => Death { plant, cause: :uprooted })
+        expect land.plants == before.filter(plant => not doomed.has(plant))
+      }
+    }
+  }
 }

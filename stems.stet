@@ -1,0 +1,69 @@
+// Finds the plants in a small part of the map, without going through all of the others.
+//
+// The index lists the plants that there were when it was built. Those that took root since are at
+// the end of the landscape's list, and are searched there. So an empty index is right for any
+// landscape, and planting needn't keep it up to date.
+import ./geometry { Coordinate, Point }
+import ./ground { Ground }
+import ./plant { Plant, is_in_id_order }
+import ./rectangle { Rectangle }
+
+// Building an index takes about as long as going through its plants this many times.
+const passes_per_build = 10
+
+data Stem { id: Int, position: Point }
+
+type Axis = x | y
+
+pub type StemIndex {
+  // They're in order along the axis, which is the map's longer one.
+  stems: List<Stem>,
+  axis: Axis,
+  first_unlisted_id: Int,
+  // How many unlisted plants the searches have gone through.
+  wasted_steps: Int = 0,
+}
+
+pub fn StemIndex.empty() -> StemIndex { StemIndex { stems: [], axis: :x, first_unlisted_id: 0 } }
+
+pub fn StemIndex.new(plants: [Plant], next_id: Int, ground: Ground) -> StemIndex {
+  axis = if ground.columns >= ground.rows { Axis.x } else { Axis.y }
+  var stems = plants.map(stem_of)
+  stems.sort_by_int(stem => axis.along(stem.position))
+  StemIndex { stems, axis, first_unlisted_id: next_id }
+}
+
+// Whether searches have wasted more time than it would take to list this many plants. Waiting for
+// that keeps a few searches from paying for an index that they don't need.
+pub fn StemIndex.is_worth_rebuilding(self, plant_count: Int) -> Bool {
+  @wasted_steps > passes_per_build * plant_count
+}
+
+// Returns the ids of the plants whose stems are in a rectangle, in order. It may also give the ids
+// of some that are no longer standing.
+pub fn StemIndex.search(edit self, plants: [Plant], bounds: Rectangle) -> List<Int> {
+  start = @stems.partition_point(stem => @axis.along(stem.position) < @axis.along(bounds.low))
+  end = @stems.partition_point(stem => @axis.along(stem.position) <= @axis.along(bounds.high))
+  unlisted = plants[plants.partition_point(plant => plant.id < @first_unlisted_id)..]
+  @wasted_steps += unlisted.size
+
+  var ids = List<Int>()
+  for stem in @stems[start..end] {
+    if bounds.has(stem.position) { ids.push(stem.id) }
+  }
+
+  for plant in unlisted {
+    if bounds.has(plant.position) { ids.push(plant.id) }
+  }
+
+  ids.sorted()
+}
+
+fn stem_of(plant: Plant) -> Stem { Stem { id: plant.id, position: plant.position } }
+
+fn Axis.along(self, point: Point) -> Coordinate {
+  match self {
+    :x => point.x
+    :y => point.y
+  }
+}
