@@ -1,0 +1,61 @@
+// Checks that clearing along a path of 20,000 points, among a million plants, takes no longer than
+// a season. No claim says that, since comparing every plant with every stretch gets the same
+// answers.
+import random
+import thicket { Area, Cell, Ground, Landscape, Point, Species }
+
+const width = 5_000_000
+const point_count = 20_000
+
+const tree = Species {
+  name: "tree",
+  growth: 20_000,
+  full_height: 20_000,
+  full_crown_radius: 4_000,
+  seeds_per_season: 0.5,
+  seed_range: 30_000,
+  lifespan: 60,
+  shade_tolerance: 80,
+}
+
+fn time_of(call: fn()) -> Duration {
+  start = Clock.monotonic()
+  call()
+  Clock.monotonic() - start
+}
+
+// It's timed up to three times, since the machine may be busy for a while.
+fn is_quick(name: Str, track: Area, wood: Landscape, season: Duration) -> Bool {
+  for _ in 0..3 {
+    var land = copy wood
+    taken = time_of(() => { land.clear(track) })
+    Console.print("The {name} took {taken.ms()} ms, against a season's {season.ms()}")
+    if taken <= season { return true }
+  }
+
+  false
+}
+
+// A coordinate that swings this far to either side of the map's middle.
+fn wave(amplitude: Int, radians: F64) -> Int {
+  width / 2 + ((F64(amplitude) * radians.sin()).floor().to_int() else panic("it's on the map"))
+}
+
+fn main() -> u8 {
+  var wood = Landscape(Ground(2_000, 2_500, List.filled(4_000_000, Cell.soil(50))), [tree])
+  var rng = random.new(1)
+  wood.scatter(0, 1_000_000, edit rng)
+  bends = List.filled_by(point_count, at => {
+    Point { x: 250 * at, y: wave(1_500_000, F64(at) / 1_000.0) }
+  })
+
+  // These were recorded when every plant was compared with every stretch.
+  var land = copy wood
+  ids = land.clear(Area.path(bends, 2_000)).deaths.map(death => death.plant.id)
+  if (ids.size, ids.sum()) != (3_147, 1_538_909_956) or not ids.is_sorted() {
+    panic("the track felled {ids.size} plants, whose ids add up to {ids.sum()}")
+  }
+
+  season = time_of(() => { land.advance(edit rng) })
+  if is_quick("winding track", Area.path(bends, 2_000), wood, season) { 0 } else { 1 }
+}
