@@ -57,5 +57,28 @@ fn main() -> u8 {
   }
 
   season = time_of(() => { land.advance(edit rng) })
-  if is_quick("winding track", Area.path(bends, 2_000), wood, season) { 0 } else { 1 }
+  spiral = List.filled_by(point_count, at => {
+    Point { x: wave(120 * at, F64(at) / 50.0), y: wave(120 * at, F64(at) / 50.0 + 1.5) }
+  })
+
+  scribble = List.filled_by(point_count, _ => Point { x: rng.below(width), y: rng.below(width) })
+  diagonal = List.filled_by(point_count, at => Point { x: at % 2 * width, y: at % 2 * width })
+  halt = List.filled_by(point_count, _ => Point { x: rng.below(9_000), y: rng.below(9_000) })
+
+  var slow = 0
+  for (name, points) in [
+    ("winding track", bends),
+    ("spiral", spiral),
+    ("scribble", scribble),
+    ("diagonal", diagonal),
+    ("halt", halt),
+  ] {
+    for radius in [0, 2_000, 1_000_000] {
+      if not is_quick("{name} of radius {radius}", Area.path(copy points, radius), wood, season) {
+        slow += 1
+      }
+    }
+  }
+
+  if slow > 0 { 1 } else { 0 }
 }
