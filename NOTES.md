@@ -25,6 +25,7 @@
 19. A felled plant can always come back while its cell is soil, whatever has happened since. That isn't taking root, so the soil may be wrong for it.
 20. Plants that are away don't slow a season, and those that died in other ways cost nothing.
 21. Among 100,000 plants, forbidding 10,000 cells one at a time takes no longer than five seasons. Cells that are forbidden already are about as quick as making soil.
+22. Among a million plants, clearing a path of 20,000 points takes no longer than a season.
 
 ## Other rules
 - Each plant draws a vigor from 75% to 100% when it takes root. That scales its growth and its full height.

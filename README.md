@@ -136,9 +136,11 @@ Every seed that takes root is kept in memory until the end of its season. So `se
 
 In bench/main.stet, a season takes about 0.25 s for 110,000 plants, and 3 s and 800 MB for 1.2 million. Crowding them can make it a few times slower.
 
-On a map of 2,000 by 2,000 cells with 100,000 plants, changing the ground along a path of 500 points, a few cells wide, takes about 0.01 s if it winds across once, and under 0.2 s if it crosses at every point. The time grows with the path's length and width in cells, so 500 crossings of a long, thin map, or a path that's 1,000 cells wide, can take seconds. Clearing compares each plant with each stretch of a path, which takes about 0.25 s at that size.
+On a map of 2,000 by 2,000 cells with 100,000 plants, changing the ground along a path of 500 points, a few cells wide, takes about 0.01 s if it winds across once, and under 0.2 s if it crosses at every point. The time grows with the path's length and width in cells, so 500 crossings of a long, thin map, or a path that's 1,000 cells wide, can take seconds.
 
 At that size, forbidding 10,000 cells one at a time takes about 0.1 s, or 0.01 s if they're forbidden already. Each call that uproots something takes about 0.15 ms to close the gap in `plants`, so it's 1.5 s if every cell has a plant.
+
+Among a million plants, clearing a path of 20,000 points takes about 0.1 s if it winds across once, and up to 1.6 s if it crosses at every point. Each `clear` goes through all the living plants, however small its area.
 
 Putting back 20,000 plants in a wood of 100,000 takes about 0.02 s. Each call goes through all the living plants, so join the `deaths` of many small reports into one.
 

@@ -113,6 +113,53 @@ internal fn Area.pieces(self) -> List<Piece> {
   }
 }
 
+// Returns those of these points that the area has. For a long path, that's much quicker than asking
+// about each of them.
+internal fn Area.select(self, points: [Point]) -> Set<Point> {
+  claim every point: Point { result.has(point) == (points.has(point) and @has(point)) }
+
+  var found = Set<Point>()
+  add_touched(edit found, points, @pieces())
+  found
+}
+
+// Trying this many points one by one is about as fast as dividing them further.
+const few_points = 8
+
+// Halves the points until they're few, and passes down only the pieces that come near them.
+fn add_touched(edit found: Set<Point>, points: [Point], pieces: [Piece]) {
+  decreases points.size
+  claim terminates
+  claim every point: Point {
+    found.has(point)
+      == ((old found).has(point)
+        or (points.has(point) and any_overlaps(pieces, Rectangle.at(point))))
+  }
+
+  if points.size <= few_points {
+    for point in points {
+      if pieces.any(piece => piece.touches(Rectangle.at(point))) { found.add(point) }
+    }
+
+    return
+  }
+
+  bounds = Rectangle.around(points)
+  near = pieces.filter(piece => piece.touches(bounds))
+  if near.is_empty() { return }
+
+  // Inside a wide path, thousands of pieces stay near however few the points are, but one of them
+  // soon has all of the points. This also settles a heap on one spot, which can't be halved.
+  likely = near[near.size / 2]
+  if points.all(point => likely.touches(Rectangle.at(point))) {
+    found.extend(points)
+  } else {
+    // allow(deep-input): each level halves the bounds
+    add_touched(edit found, points.filter(point => bounds.is_in_first_half(point)), near)
+    add_touched(edit found, points.filter(point => not bounds.is_in_first_half(point)), near)
+  }
+}
+
 // The stretch that ends at one of a path's points. The first has no length, so that a path of one
 // point is a circle.
 fn stretch_to(at: Size, points: [Point], radius: Length) -> Stretch {

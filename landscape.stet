@@ -214,6 +214,9 @@ fn Landscape.suits(self, plant: Plant) -> Bool {
   not @is_ground_changed or @species[plant.species].objection(@ground, plant.position) is none
 }
 
+// Up to this many points, it's quickest to compare each plant with each stretch of a path.
+const short_path = 64
+
 // Removes the plants whose stems are in an area. The ground is left as it was, so seed can fill the
 // area again.
 pub fn Landscape.clear(edit self, area: Area) -> ignorable Report uses nothing {
@@ -227,7 +230,13 @@ pub fn Landscape.clear(edit self, area: Area) -> ignorable Report uses nothing {
   claim every death in result.deaths { death.cause == :cleared and area.has(death.plant.position) }
   claim dead_plants(result.deaths) == (old @plants).filter(plant => area.has(plant.position))
 
-  report = kill_where(edit @plants, :cleared, plant => area.has(plant.position))
+  report = if area is :path(points, _) and points.size > short_path {
+    stems = area.select(@plants.map(plant => plant.position))
+    kill_where(edit @plants, :cleared, plant => stems.has(plant.position))
+  } else {
+    kill_where(edit @plants, :cleared, plant => area.has(plant.position))
+  }
+
   @away.reserve(report.deaths.size)
   for death in report.deaths { @away[death.plant.id] = death.plant }
   report
@@ -319,7 +328,7 @@ pub fn Landscape.change_ground(edit self, area: Area, change: GroundChange) -> i
   Report { deaths: uprooted.map(plant => Death { plant, cause: :uprooted }) }
 }
 
-// Asks about each plant only once, since that's slow for a long path.
+// Asks about each plant only once, since that's most of the work.
 fn kill_where(edit plants: List<Plant>, cause: Cause, is_doomed: pure fn(Plant) -> Bool) -> Report {
   claim result.accounts_for(old plants, plants) and result.seedlings.is_empty()
   claim plants == (old plants).filter(plant => not is_doomed(plant))

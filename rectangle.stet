@@ -12,6 +12,27 @@ pub fn Rectangle.between(corner: Point, opposite: Point) -> Rectangle {
 
 pub fn Rectangle.at(point: Point) -> Rectangle { Rectangle { low: point, high: point } }
 
+// The smallest rectangle that has all of these points.
+pub fn Rectangle.around(points: [Point]) -> Rectangle {
+  require not points.is_empty()
+  claim every point in points { result.has(point) }
+  claim points.any(point => point.x == result.low.x), points.any(point => point.x == result.high.x)
+  claim points.any(point => point.y == result.low.y), points.any(point => point.y == result.high.y)
+
+  var bounds = Rectangle.at(points[0])
+  for point in points { bounds = bounds.union(Rectangle.at(point)) }
+  bounds
+}
+
+// Whether a point comes before a cut across the middle of the longer side.
+pub fn Rectangle.is_in_first_half(self, point: Point) -> Bool {
+  if @high.x - @low.x >= @high.y - @low.y {
+    2 * point.x < @low.x + @high.x
+  } else {
+    2 * point.y < @low.y + @high.y
+  }
+}
+
 // The number of whole points in it.
 pub fn Rectangle.area(self) -> Int { (@high.x - @low.x + 1) * (@high.y - @low.y + 1) }
 

@@ -117,6 +117,19 @@ test "clearing a path of 500 km is exact to the millimeter" {
   expect report.deaths == [Death { plant: inside, cause: :cleared }] and land.plants == [outside]
 }
 
+test "clearing a path of many points takes just the plants that it has" (seed: Int) {
+  // On the smallest map, the plants stand in heaps.
+  width = each(3, 300, 500_000_000)
+  var land = Landscape(Ground(1, width, [:soil(50)]), [tree]), rng = random.new(seed)
+  before = land.scatter(0, 200, edit rng).seedlings
+  points = List.filled_by(rng.between(50, 150), step => at(width * step / 150, rng.below(width)))
+  path = Area.path(points, each(0, width / 300, width / 4))
+
+  felled = land.clear(path).deaths.map(death => death.plant)
+  expect felled == before.filter(plant => path.has(plant.position))
+  expect land.plants == before.filter(plant => not path.has(plant.position))
+}
+
 const spot = Point { x: 5_000, y: 5_000 }
 
 // Makes the cell under `spot` soil of this wetness, which kills nothing by itself.
