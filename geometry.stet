@@ -116,7 +116,9 @@ internal fn Area.pieces(self) -> List<Piece> {
 // Returns those of these points that the area has. For a long path, that's much quicker than asking
 // about each of them.
 internal fn Area.select(self, points: [Point]) -> Set<Point> {
-  claim every point: Point { result.has(point) == (points.has(point) and @has(point)) }
+  claim every point: Point { result.has(point) == (points.has(point) and @has(point)) } by {
+    overlapped_point_is_had(self, point)
+  }
 
   var found = Set<Point>()
   add_touched(edit found, points, @pieces())
@@ -146,6 +148,12 @@ fn add_touched(edit found: Set<Point>, points: [Point], pieces: [Piece]) {
 
   bounds = Rectangle.around(points)
   near = pieces.filter(piece => piece.touches(bounds))
+  prove every point in points {
+    any_overlaps(near, Rectangle.at(point)) == any_overlaps(pieces, Rectangle.at(point))
+  } by {
+    near_pieces_suffice(pieces, near, Rectangle.at(point), bounds)
+  }
+
   if near.is_empty() { return }
 
   // Inside a wide path, thousands of pieces stay near however few the points are, but one of them

@@ -156,6 +156,11 @@ spec fn Ground.square_under(self, point: Point) -> Rectangle {
 // forbade, if there was any.
 internal fn Ground.change(edit self, area: Area, change: GroundChange) -> ignorable Rectangle? {
   claim @is_changed_from(old self, area, change)
+  claim every point: Point {
+    if @cell_at(point) == :forbidden and (old self).cell_at(point) != :forbidden {
+      result is some(bounds) and bounds.has(point)
+    }
+  }
 
   whole_map = Block { left: 0, right: @columns, top: 0, bottom: @rows }
   var lost: Rectangle? = none
@@ -183,6 +188,7 @@ fn Ground.change_block(
   decreases (block.right - block.left) + (block.bottom - block.top)
   claim terminates
   claim @has_shape_of(old self)
+  claim @adds_losses(old self, old lost, lost)
   claim every at, cell in old @cells {
     @cells[at]
       == if block.has(at, @columns) and any_overlaps(pieces, (old self).square_at(at)) {
@@ -225,10 +231,12 @@ fn Ground.change_cells(
 ) {
   require block.right <= @columns, block.bottom <= @rows
   claim @is_done_before(block.bottom, 0, old self, block, pieces, change)
+  claim @adds_losses(old self, old lost, lost)
 
   for row in block.top..block.bottom {
     for column in block.left..block.right {
       invariant @is_done_before(row, column, old self, block, pieces, change)
+      invariant @adds_losses(old self, old lost, lost)
 
       square = @outline(Block { left: column, right: column + 1, top: row, bottom: row + 1 })
       if pieces.any(piece => piece.touches(square)) {

@@ -2,6 +2,8 @@
 //
 // Each call `uses nothing`, so it can't read the clock or the system's random numbers. That's why
 // the same calls with the same generator give the same landscape.
+part proofs/landscape
+
 import random
 import ./geometry { Area, Point }
 import ./ground { Ground, GroundChange, forbidding_leaves_no_soil }
@@ -9,7 +11,7 @@ import ./light {
   fair_light_ignores_order, fair_light_spares_the_taller, has_fair_light, only_the_overtopped_lose,
   share_light,
 }
-import ./plant { Cause, Plant, is_in_id_order, remove_doomed, sort_by_id, sprout }
+import ./plant { Cause, Plant, is_forbidden, is_in_id_order, sort_by_id, sprout, uproot }
 import ./report {
   Death, Report, counts_balance, dead_plants, roll, roll_ignores_order, roll_of_dead,
 }
@@ -59,10 +61,42 @@ pub type Landscape {
     }
   }
 
+  // A plant that's away isn't also standing, and stays fit to stand again.
+  claim every plant in @plants { not @away.has(plant.id) }
+  claim every id, plant in @away { plant.id == id and @could_have(plant) }
+
+  // Only clearing sends a plant away, and only putting it back ends that.
+  claim every method except [clear, put_back] { identical(@away, old @away) }
+
+  // A plant that has died in any other way never returns.
+  claim every pub method {
+    every id: Int {
+      if (old self).is_dead(id) { @is_dead(id) }
+    }
+  }
+
+  // The index is never out of date.
+  claim every plant in @plants { @index.can_find(plant) }
+  claim @index.is_older_than(@next_id)
+
 spec fn Landscape.has_given(self, id: Int) -> Bool { 0 <= id < @next_id }
 
 // Whether this landscape felled a plant just as it is here, and hasn't put it back since.
 spec fn Landscape.is_away(self, plant: Plant) -> Bool { @away.get(plant.id) == plant }
+
+spec fn Landscape.is_dead(self, id: Int) -> Bool {
+  @has_given(id) and not @away.has(id) and every plant in @plants { plant.id != id }
+}
+
+// Whether a plant meets all that's claimed of the living ones, except that its cell may be
+// forbidden.
+spec fn Landscape.could_have(self, plant: Plant) -> Bool {
+  @has_given(plant.id)
+    and is_in_its_span(plant, @species)
+    and @ground.cell_at(plant.position) is not none
+    and (@is_ground_changed or (is_well_rooted(plant, @species, @ground) and plant.stress == 0))
+    and @index.can_find(plant)
+}
 
 // Whether each of these seedlings has an id that no plant had before, and that none can have again.
 spec fn Landscape.gave_new_ids(self, before: Landscape, seedlings: [Plant]) -> Bool {
@@ -87,7 +121,7 @@ spec fn is_seedling(plant: Plant, species: [Species]) -> Bool {
 
 // Makes a bare landscape. From here on, a species is named by its position in this list.
 pub fn Landscape.new(take ground: Ground, take species: List<Species>) -> Landscape uses nothing {
-  claim result.plants.is_empty() and not result.is_ground_changed
+  claim result.plants.is_empty() and result.away.is_empty() and not result.is_ground_changed
   claim result.ground == old ground and identical(result.species, old species)
 
   Landscape { ground, species, plants: [], next_id: 0 }
@@ -230,6 +264,13 @@ pub fn Landscape.clear(edit self, area: Area) -> ignorable Report uses nothing {
   claim every death in result.deaths { death.cause == :cleared and area.has(death.plant.position) }
   claim dead_plants(result.deaths) == (old @plants).filter(plant => area.has(plant.position))
 
+  // Each felled plant is now away, just as it was, and so is each that was away before.
+  claim every plant: Plant {
+    @is_away(plant) == ((old self).is_away(plant) or dead_plants(result.deaths).has(plant))
+  }
+
+  claim keeps_places(old @away, @away)
+
   report = if area is :path(points, _) and points.size > short_path {
     stems = area.select(@plants.map(plant => plant.position))
     kill_where(edit @plants, :cleared, plant => stems.has(plant.position))
@@ -255,16 +296,34 @@ pub fn Landscape.put_back(edit self, report: Report) -> ignorable Report uses no
   claim identical(self, Landscape { ..old self, plants: @plants, away: @away })
   claim is_permutation(@plants, old @plants + result.seedlings) and is_in_id_order(result.seedlings)
 
-  // Only cleared plants come back, just as they were, and none that can stand here is left out.
+  // Plants come back only as they were last felled, and none that's listed is left out of soil.
   claim every plant: Plant {
-    result.seedlings.has(plant)
-      == (report.deaths.has(Death { plant, cause: :cleared })
-        and (old self).is_away(plant)
-        and not is_forbidden(plant, @ground))
+    result.seedlings.has(plant) == (old self).would_return(plant, report)
   }
 
+  // That uses up their fellings, and no others.
+  claim every plant: Plant {
+    @is_away(plant) == ((old self).is_away(plant) and not result.seedlings.has(plant))
+  }
+
+  claim keeps_places(old @away, @away)
+
   var seedlings = List<Plant>()
-  for Death { plant, cause } in report.deaths {
+  for at, Death { plant, cause } in report.deaths {
+    invariant seedlings.all_distinct(each => each.id)
+    invariant every each in seedlings { (old self).would_return(each, report) }
+    invariant every done in report.deaths[..at] {
+      if done.cause == :cleared and (old self).would_return(done.plant, report) {
+        not @away.has(done.plant.id)
+      }
+    }
+
+    invariant every id: Int {
+      @away.get(id) == if seedlings.any(each => each.id == id) { none } else { (old @away).get(id) }
+    }
+
+    invariant keeps_places(old @away, @away)
+
     if cause != :cleared or @away.get(plant.id) != plant or is_forbidden(plant, @ground) {
       continue
     }
@@ -282,6 +341,12 @@ pub fn Landscape.put_back(edit self, report: Report) -> ignorable Report uses no
   sort_by_id(edit seedlings)
   proof roll_ignores_order(old @plants, seedlings, @plants)
   Report { seedlings }
+}
+
+spec fn Landscape.would_return(self, plant: Plant, report: Report) -> Bool {
+  report.deaths.has(Death { plant, cause: :cleared })
+    and @is_away(plant)
+    and @ground.cell_at(plant.position) is some(:soil(_))
 }
 
 // Changes each cell that an area touches, and uproots the plants whose stems that leaves on
@@ -324,8 +389,16 @@ pub fn Landscape.change_ground(edit self, area: Area, change: GroundChange) -> i
   }
 
   ids = @index.search(@plants, bounds)
-  uprooted = remove_doomed(edit @plants, ids, plant => is_forbidden(plant, @ground))
-  Report { deaths: uprooted.map(plant => Death { plant, cause: :uprooted }) }
+  uprooted = uproot(edit @plants, ids, @ground)
+  deaths = uprooted.map(plant => Death { plant, cause: :uprooted })
+  prove roll_of_dead(deaths) == roll(uprooted)
+  proof permutation_partition(
+    old @plants,
+    plant => is_forbidden(plant, @ground),
+    plant => not is_forbidden(plant, @ground),
+  )
+  proof roll_ignores_order(@plants, uprooted, old @plants)
+  Report { deaths }
 }
 
 // Asks about each plant only once, since that's most of the work.
@@ -344,10 +417,6 @@ fn kill_where(edit plants: List<Plant>, cause: Cause, is_doomed: pure fn(Plant) 
   proof roll_ignores_order(survivors, dead_plants(deaths), plants)
   plants = survivors
   Report { deaths }
-}
-
-fn is_forbidden(plant: Plant, ground: Ground) -> Bool {
-  ground.cell_at(plant.position) is some(:forbidden)
 }
 
 // Returns a seedling for each seed that's on suitable ground. The caller adds them to the plants.

@@ -44,30 +44,41 @@ pub fn sort_by_id(edit plants: [Plant]) {
   plants.sort_by_int(plant => plant.id)
 }
 
-// Removes and returns the doomed plants, all of which are among these ids. The survivors between
-// them are moved in whole runs, which is several times as fast as `retain`.
-pub fn remove_doomed(
-  edit plants: List<Plant>,
-  ids: [Int],
-  is_doomed: pure fn(Plant) -> Bool,
-) -> List<Plant> {
+pub fn is_forbidden(plant: Plant, ground: Ground) -> Bool {
+  ground.cell_at(plant.position) is some(:forbidden)
+}
+
+// Removes and returns the plants on forbidden ground, all of which are among these ids. The
+// survivors between them are moved in whole runs, which is several times as fast as `retain`.
+pub fn uproot(edit plants: List<Plant>, ids: [Int], ground: Ground) -> List<Plant> {
   proved require is_in_id_order(plants), ids.is_sorted()
   proved require every plant in plants {
-    if is_doomed(plant) { ids.has(plant.id) }
+    if is_forbidden(plant, ground) { ids.has(plant.id) }
   }
 
-  claim plants == (old plants).filter(plant => not is_doomed(plant))
-  claim result == (old plants).filter(plant => is_doomed(plant))
+  claim plants == (old plants).filter(plant => not is_forbidden(plant, ground))
+  claim result == (old plants).filter(plant => is_forbidden(plant, ground))
 
   var removed = List<Plant>(), done = 0
-  for id in ids {
+  for step, id in ids {
+    invariant plants.size == (old plants).size and 0 <= removed.size <= done <= plants.size
+    invariant plants[done..] == (old plants)[done..]
+    invariant removed == (old plants)[..done].filter(plant => is_forbidden(plant, ground))
+    invariant plants[..done - removed.size]
+      == (old plants)[..done].filter(plant => not is_forbidden(plant, ground))
+    invariant every plant in (old plants)[done..] {
+      if is_forbidden(plant, ground) { ids[step..].has(plant.id) }
+    }
+
     at = done + plants[done..].partition_point(plant => plant.id < id)
-    if at == plants.size or not is_doomed(plants[at]) { continue }
+    if at == plants.size or not is_forbidden(plants[at], ground) { continue }
+    proof survivors_add_up(old plants, done, at, ground)
     move_back(edit plants, done, at, removed.size)
     removed.push(plants[at])
     done = at + 1
   }
 
+  proof survivors_add_up(old plants, done, plants.size, ground)
   move_back(edit plants, done, plants.size, removed.size)
   plants.truncate(plants.size - removed.size)
   removed
@@ -75,8 +86,24 @@ pub fn remove_doomed(
 
 fn move_back(edit plants: [Plant], start: Int, end: Int, gap: Int) {
   require 0 <= gap <= start <= end <= plants.size
+  claim plants[..end - gap] == (old plants)[..start - gap] + (old plants)[start..end]
+  claim plants[end..] == (old plants)[end..]
 
   if gap > 0 { plants.copy_items(start, start - gap, end - start) }
+}
+
+proof fn survivors_add_up(plants: [Plant], start: Int, end: Int, ground: Ground) {
+  require 0 <= start <= end <= plants.size
+  require every plant in plants[start..end] { not is_forbidden(plant, ground) }
+  claim plants[..end].filter(plant => is_forbidden(plant, ground))
+    == plants[..start].filter(plant => is_forbidden(plant, ground))
+  claim plants[..end].filter(plant => not is_forbidden(plant, ground))
+    == plants[..start].filter(plant => not is_forbidden(plant, ground)) + plants[start..end]
+
+  prove plants[..end] == plants[..start] + plants[start..end]
+
+  filter_join(plants[..start], plants[start..end], plant => is_forbidden(plant, ground))
+  filter_join(plants[..start], plants[start..end], plant => not is_forbidden(plant, ground))
 }
 
 pub type Cause = old_age | shade | cleared | uprooted | drought | drowning

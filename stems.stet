@@ -23,10 +23,19 @@ pub type StemIndex {
   // How many unlisted plants the searches have gone through.
   wasted_steps: Int = 0,
 }
+  claim @stems.sorted((a, b) => @axis.along(a.position) < @axis.along(b.position))
+
+pub spec fn StemIndex.is_older_than(self, id: Int) -> Bool { @first_unlisted_id <= id }
+
+pub spec fn StemIndex.can_find(self, plant: Plant) -> Bool {
+  @is_older_than(plant.id) or @stems.has(stem_of(plant))
+}
 
 pub fn StemIndex.empty() -> StemIndex { StemIndex { stems: [], axis: :x, first_unlisted_id: 0 } }
 
 pub fn StemIndex.new(plants: [Plant], next_id: Int, ground: Ground) -> StemIndex {
+  claim result.is_older_than(next_id) and every plant in plants { result.can_find(plant) }
+
   axis = if ground.columns >= ground.rows { Axis.x } else { Axis.y }
   var stems = plants.map(stem_of)
   stems.sort_by_int(stem => axis.along(stem.position))
@@ -42,6 +51,13 @@ pub fn StemIndex.is_worth_rebuilding(self, plant_count: Int) -> Bool {
 // Returns the ids of the plants whose stems are in a rectangle, in order. It may also give the ids
 // of some that are no longer standing.
 pub fn StemIndex.search(edit self, plants: [Plant], bounds: Rectangle) -> List<Int> {
+  proved require is_in_id_order(plants)
+  claim identical(self, StemIndex { ..old self, wasted_steps: @wasted_steps })
+  claim result.is_sorted()
+  claim every plant in plants {
+    if @can_find(plant) and bounds.has(plant.position) { result.has(plant.id) }
+  }
+
   start = @stems.partition_point(stem => @axis.along(stem.position) < @axis.along(bounds.low))
   end = @stems.partition_point(stem => @axis.along(stem.position) <= @axis.along(bounds.high))
   unlisted = plants[plants.partition_point(plant => plant.id < @first_unlisted_id)..]

@@ -42,3 +42,12 @@ pub proof fn point_is_overlapped(area: Area, point: Point, target: Rectangle) {
     :path(_, _) => first_stretch_adds_nothing(area, target)
   }
 }
+
+proof fn overlapped_point_is_had(area: Area, point: Point) {
+  claim area.overlaps(Rectangle.at(point)) == area.has(point)
+
+  if area is :circle(center, radius) {
+    prove Stretch { from: center, to: center, radius }.touches(Rectangle.at(point))
+      == area.has(point)
+  }
+}

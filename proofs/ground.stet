@@ -34,6 +34,25 @@ spec fn Ground.is_done_before(
   }
 }
 
+// Whether `lost` has all of `lost_before`, and each cell that's been forbidden since an earlier
+// map.
+spec fn Ground.adds_losses(
+  self,
+  before: Ground,
+  lost_before: Rectangle?,
+  lost: Rectangle?,
+) -> Bool {
+  (if lost_before is some(earlier) { encloses(lost, earlier) } else { true })
+    and @cells.size == before.cells.size
+    and every at, cell in before.cells {
+      if @cells[at] == :forbidden and cell != :forbidden { encloses(lost, before.square_at(at)) }
+    }
+}
+
+spec fn encloses(outer: Rectangle?, inner: Rectangle) -> Bool {
+  outer is some(bounds) and bounds.has(inner.low) and bounds.has(inner.high)
+}
+
 // Forbidding an area leaves no soil anywhere in it.
 pub proof fn forbidding_leaves_no_soil(before: Ground, after: Ground, area: Area, point: Point) {
   require after.is_changed_from(before, area, :forbid), area.has(point)
