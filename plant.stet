@@ -61,7 +61,6 @@ pub fn uproot(edit plants: List<Plant>, ids: [Int], ground: Ground) -> List<Plan
 
   var removed = List<Plant>(), done = 0
   for step, id in ids {
-    invariant plants.size == (old plants).size and 0 <= removed.size <= done <= plants.size
     invariant plants[done..] == (old plants)[done..]
     invariant removed == (old plants)[..done].filter(plant => is_forbidden(plant, ground))
     invariant plants[..done - removed.size]

@@ -18,10 +18,6 @@ pub proof fn undoing_restores_the_away(before: Landscape, cleared: Landscape, af
   require every plant: Plant { after.is_away(plant) == before.is_away(plant) }
   claim identical(after.away, before.away)
 
-  maps_go_by_entries()
-  prove every id, plant in before.away { after.is_away(plant) and cleared.away.has(id) }
-  prove every _, plant in after.away { before.is_away(plant) }
-  prove after.away == before.away
   same_places_same_map(before.away, cleared.away, after.away)
 }
 
@@ -35,9 +31,4 @@ proof fn same_places_same_map(
   claim identical(after, before)
 
   maps_go_by_entries()
-  pigeonhole_in_range(before.keys(), id => between.position(id) else 0, 0, between.size)
-  prove after.size == before.size and before.size <= between.size
-  prove every at in 0..before.size { between.key_at(at) == before.key_at(at) }
-  prove every at in 0..before.size { after.key_at(at) == before.key_at(at) }
-  prove after.entry_list() == before.entry_list()
 }
