@@ -130,11 +130,17 @@ A thick enough crowd of equals can die out altogether, even under open sky, sinc
 
 Shade counts the same wherever on a crown it falls. The shade from several neighbors is added up and spread evenly, even if they all hang over the same side. So where one neighbor leaves a plant 87% of its light, ten in that same place leave it 12%.
 
+A seedling casts shade even in the season that shade kills it, so a species that can't live under a tree can still thin the tolerant saplings there.
+
+Growth is rounded up to a whole millimeter, which hides shade from the slowest growers.
+
+A landscape can't be saved, or rebuilt from a report. To get one again, repeat its calls with the same random numbers.
+
 A number outside its type's range panics, as does a `driest` above `wettest`, so check outside data first, as with `Percent.of(n)`. `plant` and `scatter` panic on a species that isn't in the list, but the counts just give 0 for one.
 
-Every seed that takes root is kept in memory until the end of its season. So `seeds_per_season` should count only those that would sprout, and not the thousands that a real tree drops.
+Every seed that takes root is kept in memory until the end of its season. So `seeds_per_season` should count only those that would sprout, and not the thousands that a real tree drops. Scattered seed takes memory during its call even if it's lost, so scatter in batches on a map with little soil. A felled plant takes memory until it's put back, but doesn't slow a season.
 
-In bench/main.stet, a season takes about 0.25 s for 110,000 plants, and 3 s and 800 MB for 1.2 million. Crowding them can make it a few times slower.
+In bench/main.stet, a season takes about 0.25 s for 110,000 plants, and 3 s and 800 MB for 1.2 million. Crowding them can make it a few times slower. None of the times here covers many crossings of a very thin map, or a ring of kilometer-wide crowns around a heap of tiny ones.
 
 On a map of 2,000 by 2,000 cells with 100,000 plants, changing the ground along a path of 500 points, a few cells wide, takes about 0.01 s if it winds across once, and under 0.2 s if it crosses at every point. The time grows with the path's length and width in cells, so 500 crossings of a long, thin map, or a path that's 1,000 cells wide, can take seconds.
 
@@ -153,15 +159,14 @@ These hold for every call that returns, on a landscape of any size.
   - Shade: it has lost more light than it tolerates.
 - **Ground.** No plant stands off the map or on a forbidden cell. None takes root on soil that's too dry or too wet for it, though one may be put back there. Until the ground is first changed, no plant stands on such soil or has any stress. Only `change_ground` changes the map, and no call changes the species. `Ground` and `plant` refuse only what they should, and give the true reason.
 - **Changing the ground.** Each cell that has any point in common with the area is changed by the rule, just once, and no other cell is. It removes just the plants on forbidden cells, records them as uprooted, and leaves the others as they were. No plant is left standing in an area that it has forbidden.
-- **Stress.** It starts at 0, rises by one in each season on the wrong soil, and returns to 0 in a season on suitable soil. Nothing else changes it, though a plant that's put back has the stress that's in the report. No living plant has more than its endurance.
+- **Stress.** It starts at 0, rises by one in each season on the wrong soil, and returns to 0 in a season on suitable soil. Nothing else changes it, though a plant that's put back has the stress that it was felled with. No living plant has more than its endurance.
 - **Light.** After `advance`, a plant has lost light if, and only if, its crown overlaps that of another that's at least as tall. The season's seedlings and its dead count too, at their sizes after growth. The shorter of two bears all of their overlap, and equals bear half each. A plant's light is exactly what that much cover lets through, and more cover never gives more light. Read it from `plants` or `deaths`, since a season's `seedlings` are listed before they're shaded, with 100. The area of an overlap is only tested, unless one crown is wholly inside the other.
 - **Growth.** A season makes each plant one season older. It grows one on suitable soil by exactly what its light and vigor allow, and one on the wrong soil not at all. None shrinks or outgrows its species, and each has a lifespan in the last third of its species'.
 - **Seed.** Each of a season's seedlings has a parent of its species, on suitable soil, tall enough to seed and within range. `scatter` drops as many seeds as you ask for, all on the map. Every seed that lands on suitable ground takes root. That plants drop any seed at all, how much, and how it's spread are only tested.
-- **Ids.** A landscape never gives an id twice, even after its plant has died, and no two living plants share one. A plant that's put back has the id that's in the report.
+- **Ids.** A landscape never gives an id twice, even after its plant has died, and no two living plants share one. A plant that's put back keeps its own id.
 - **Clearing.** It removes just the plants whose stems are in the circle, the rectangle or the path, records them as cleared, and leaves the others as they were.
-- **Putting back.** Clearing any area and putting it straight back leaves the whole landscape as it was (proved.stet). At any time, putting back changes no living plant and no cell. It adds only plants that the report records as cleared, just as they're recorded, and returns them as its seedlings. Those and `plants` are in order of id. Each cleared plant comes back unless another has its id, its cell is forbidden, or it fails a check that it could be this landscape's. That the landscape's own plants still pass that check after later seasons and changes to the ground is only tested.
-
-Nothing proves that a report is fresh, or that it's this landscape's. An old one can bring back a plant that has died, or return one younger, smaller and less stressed than it last was. One from another landscape, even a copy, can bring in a different plant under the id of one that's dead or felled.
+- **Putting back.** Clearing any area and putting it straight back leaves the whole landscape as it was (proved.stet). At any time, putting back changes no living plant and no cell. A plant comes back if, and only if, it's still away, the report records it as cleared exactly as this landscape last felled it, and its cell is soil. Those plants are the new report's seedlings, and they and `plants` are in order of id.
+- **Once for each felling.** A plant is away from when it's cleared until it's put back, and no other call changes that. One that has died in any other way never stands again.
 
 ## What's only tested
 - The area where two crowns cross, against a sum of thin strips, for radii from 1 mm to 1 km (crown.tests).
@@ -172,8 +177,9 @@ Nothing proves that a report is fresh, or that it's this landscape's. An old one
 - That calls return. Overflow, indexes and the ranges of numbers are checked at run time, and panic. tests/limits.tests tries species, maps and paths at the ends of their ranges, and test/large_wood.stet runs over a million plants.
 - That a season among crowded plants takes at most six times as long as in an open wood, for about 60 landscapes of 100,000 plants (test/crowds.stet).
 - That changing the ground along a path of 500 points takes at most three times as long as a season, for four shapes of path (test/long_paths.stet).
-- That putting back 20,000 plants in a wood of 100,000 takes less time than a season (test/putting_back.stet).
-- That a wood that's cleared and put straight back goes on to grow the same, and that the first entry is used if a report lists a plant twice (tests/putting_back.tests).
-- That felled plants still come back after later seasons and changes to the ground, even to soil that's become too dry or too wet (tests/putting_back.tests and tests/model.tests).
+- That putting back 20,000 plants in a wood of 100,000 takes less time than a season, and that seasons take less than twice as long with a million plants away (test/putting_back.stet).
+- That forbidding 10,000 cells one at a time among 100,000 plants takes at most five seasons, on maps where up to a quarter of the cells have a plant, or twice as long as making soil if they're forbidden already (test/many_edits.stet).
+- That clearing a path of 20,000 points among a million plants takes no longer than a season, for five shapes and three widths (test/long_tracks.stet).
+- That a wood that's cleared and put straight back goes on to grow the same, and that a landscape and its copy can each undo the same felling (tests/putting_back.tests).
 
 tests/model.tests also runs random landscapes against a plain model of the rules.
