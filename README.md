@@ -179,7 +179,7 @@ These hold for every call that returns, on a landscape of any size.
 - That changing the ground along a path of 500 points takes at most three times as long as a season, for four shapes of path (test/long_paths.stet).
 - That putting back 20,000 plants in a wood of 100,000 takes less time than a season, and that seasons take less than twice as long with a million plants away (test/putting_back.stet).
 - That forbidding 10,000 cells one at a time among 100,000 plants takes at most five seasons, on maps where up to a quarter of the cells have a plant, or twice as long as making soil if they're forbidden already (test/many_edits.stet).
-- That clearing a path of 20,000 points among a million plants takes no longer than a season, for five shapes and three widths (test/long_tracks.stet).
+- That clearing a path of 20,000 points among a million plants takes no longer than a season, for four shapes and three widths, or three seasons if it retraces the map's diagonal at every point (test/long_tracks.stet).
 - That a wood that's cleared and put straight back goes on to grow the same, and that a landscape and its copy can each undo the same felling (tests/putting_back.tests).
 
 tests/model.tests also runs random landscapes against a plain model of the rules.
