@@ -1,37 +1,10 @@
-// Putting felled plants back. The first six tests are the owner's cases.
+// Which felled plants can be put back, and how they fare afterward.
 import random
-import thicket {
-  Area, Cause, Cell, Death, Ground, GroundChange, Landscape, Plant, Point, Report, Species,
-}
-
-const tree = Species {
-  name: "tree",
-  growth: 1_000,
-  full_height: 20_000,
-  full_crown_radius: 2_000,
-  seeds_per_season: 0.0,
-  seed_range: 0,
-  lifespan: 300,
-  shade_tolerance: 50,
-  driest: 40,
-  wettest: 60,
-}
-
-const middle = Point { x: 15_000, y: 15_000 }
-const everywhere = Area.circle(middle, 30_000)
-
-fn bare(habits: Species = tree) -> Landscape {
-  Landscape(Ground(3, 10_000, List.filled(9, Cell.soil(50))), [habits])
-}
-
-fn at(x: Int, y: Int) -> Point { Point { x, y } }
-
-fn run(edit land: Landscape, seasons: Int, edit rng: random.Rng) {
-  for _ in 0..seasons { land.advance(edit rng) }
-}
+import thicket { Area, Cause, Death, Ground, GroundChange, Landscape, Plant, Report, Species }
+import ./plot { at, bare, everywhere, hardy_poplar, middle, poplar, run }
 
 // Three plants of age 5, in the cells on the map's diagonal.
-fn three_trees(edit rng: random.Rng, habits: Species = tree) -> Landscape {
+fn three_trees(edit rng: random.Rng, habits: Species = poplar) -> Landscape {
   var land = bare(habits)
   for point in [at(5_000, 5_000), middle, at(25_000, 25_000)] { land.plant(0, point, edit rng) }
   run(edit land, 5, edit rng)
@@ -87,7 +60,7 @@ test "two clearings can be put back in either order" {
 }
 
 test "an empty clearing, or a death of old age, brings nothing back" {
-  var land = bare(Species { ..tree, lifespan: 1 }), rng = random.new(1)
+  var land = bare(Species { ..poplar, lifespan: 1 }), rng = random.new(1)
   nothing_felled = land.clear(everywhere)
   expect land.put_back(nothing_felled) == Report {} and land.plants.is_empty()
 
@@ -98,7 +71,7 @@ test "an empty clearing, or a death of old age, brings nothing back" {
 }
 
 test "a wood that's cleared and put straight back grows as if it hadn't been" {
-  var land = bare(Species { ..tree, seeds_per_season: 2.0, seed_range: 15_000 })
+  var land = bare(Species { ..poplar, seeds_per_season: 2.0, seed_range: 15_000 })
   var rng = random.new(each(0..5))
   land.scatter(0, 20, edit rng)
   run(edit land, 30, edit rng)
@@ -151,7 +124,7 @@ fn fell_one(edit land: Landscape, edit rng: random.Rng) -> Report {
 }
 
 test "a plant that came back and died of old age stays dead" {
-  var rng = random.new(1), land = bare(Species { ..tree, lifespan: 12 })
+  var rng = random.new(1), land = bare(Species { ..poplar, lifespan: 12 })
   felled = fell_one(edit land, edit rng)
   expect land.put_back(felled).seedlings.size == 1
   run(edit land, 7, edit rng)
@@ -231,7 +204,7 @@ test "a plant stays away while its cell is forbidden, and the rest come back" {
 }
 
 test "a plant comes back to the wrong soil with the stress that it had" {
-  var rng = random.new(1), land = three_trees(edit rng, Species { ..tree, endurance: 2 })
+  var rng = random.new(1), land = three_trees(edit rng, hardy_poplar)
   land.change_ground(everywhere, :soil(90))
   run(edit land, 2, edit rng)
   before = land.plants
@@ -263,7 +236,7 @@ test "an earlier copy of a landscape doesn't take a plant whose id it has yet to
 }
 
 test "an entry that differs at all from the felled plant is passed over" {
-  var rng = random.new(1), land = three_trees(edit rng, Species { ..tree, endurance: 2 })
+  var rng = random.new(1), land = three_trees(edit rng, hardy_poplar)
   land.change_ground(everywhere, :shift(1))
   real = land.clear(everywhere).deaths[0].plant
   forged = each(
@@ -294,8 +267,7 @@ test "an entry that differs at all from the felled plant is passed over" {
 }
 
 test "ground that was never changed takes no plant that's stressed or on the wrong soil" {
-  var land =
-    Landscape(Ground(2, 10_000, [:soil(50), :soil(90)]), [Species { ..tree, endurance: 2 }])
+  var land = Landscape(Ground(2, 10_000, [:soil(50), :soil(90)]), [hardy_poplar])
   var rng = random.new(1)
   real = land.plant(0, at(0, 0), edit rng)
   land.clear(everywhere)
