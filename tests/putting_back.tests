@@ -1,11 +1,10 @@
 // Which felled plants can be put back, and how they fare afterward.
 import random
-import thicket { Area, Cause, Death, Ground, GroundChange, Landscape, Plant, Report, Species }
+import thicket { Area, Cause, Cell, Death, Ground, GroundChange, Landscape, Plant, Report, Species }
 import ./plot { at, bare, everywhere, hardy_poplar, middle, poplar, run }
 
 // Three plants of age 5, in the cells on the map's diagonal.
-fn three_trees(edit rng: random.Rng, habits: Species = poplar) -> Landscape {
-  var land = bare(habits)
+fn three_trees(edit rng: random.Rng, take land: Landscape = bare()) -> Landscape {
   for point in [at(5_000, 5_000), middle, at(25_000, 25_000)] { land.plant(0, point, edit rng) }
   run(edit land, 5, edit rng)
   land
@@ -204,7 +203,7 @@ test "a plant stays away while its cell is forbidden, and the rest come back" {
 }
 
 test "a plant comes back to the wrong soil with the stress that it had" {
-  var rng = random.new(1), land = three_trees(edit rng, hardy_poplar)
+  var rng = random.new(1), land = three_trees(edit rng, bare(hardy_poplar))
   land.change_ground(everywhere, :soil(90))
   run(edit land, 2, edit rng)
   before = land.plants
@@ -236,13 +235,17 @@ test "an earlier copy of a landscape doesn't take a plant whose id it has yet to
 }
 
 test "an entry that differs at all from the felled plant is passed over" {
-  var rng = random.new(1), land = three_trees(edit rng, hardy_poplar)
-  land.change_ground(everywhere, :shift(1))
+  var cells = List.filled(9, Cell.soil(50)), rng = random.new(1)
+  cells[1] = :soil(90)
+  var land = three_trees(edit rng, Landscape(Ground(3, 10_000, cells), [hardy_poplar]))
+  is_ground_changed = each(false, true)
+  if is_ground_changed { land.change_ground(everywhere, :shift(1)) }
   real = land.clear(everywhere).deaths[0].plant
   forged = each(
     Plant { ..real, id: -1 },
     Plant { ..real, species: 1 },
     Plant { ..real, position: at(30_000, 0) },
+    Plant { ..real, position: at(10_000, 0) },  // That cell is too wet.
     Plant { ..real, height: 20_010, crown_radius: 2_001 },
     Plant { ..real, crown_radius: real.crown_radius + 1 },
     Plant { ..real, age: -1 },
@@ -264,15 +267,6 @@ test "an entry that differs at all from the felled plant is passed over" {
   expect land.put_back(cleared(forged)) == Report {} and land.plants.is_empty()
   expect land.put_back(Report { deaths: cleared(forged).deaths + cleared(real).deaths })
     == Report { seedlings: [real] }
-}
-
-test "ground that was never changed takes no plant that's stressed or on the wrong soil" {
-  var land = Landscape(Ground(2, 10_000, [:soil(50), :soil(90)]), [hardy_poplar])
-  var rng = random.new(1)
-  real = land.plant(0, at(0, 0), edit rng)
-  land.clear(everywhere)
-  forged = each(Plant { ..real, stress: 1 }, Plant { ..real, position: at(10_000, 0) })
-  expect land.put_back(cleared(forged)) == Report {} and land.plants.is_empty()
 }
 
 test "no report makes putting back or the next season panic" (report: Report) {
