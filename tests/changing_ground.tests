@@ -1,7 +1,7 @@
 // Which cells a change to the ground reaches, and which plants it uproots.
 import random
 import thicket { Area, Cell, Death, Ground, Landscape, Report, Species }
-import ./plot { at, bare, cells_of, hardy_poplar }
+import ./plot { at, bare, cells_of, hardy_poplar, poplar }
 
 // Lists the [column, row] of each cell that's forbidden, row by row.
 fn forbidden_cells(land: Landscape) -> List<(Int, Int)> {
@@ -71,6 +71,19 @@ test "scattered and dropped seed goes by the changed map" {
     expect not report.seedlings.is_empty()
     expect report.seedlings.all(plant => plant.position.x < 10_000 and plant.position.y < 10_000)
   }
+}
+
+// The road spans all of the short row, and so little of the long one that its plants are looked up.
+test "a road that leaves the map to go around a cell spares the plant there" {
+  columns = each(3, 100)
+  var land = Landscape(Ground(columns, 10_000, List.filled(columns, Cell.soil(50))), [poplar])
+  var rng = random.new(1)
+  plants = [25_000, 15_000, 5_000].map(x => land.plant(0, at(x, 5_000), edit rng))
+
+  road = Area.path([at(5_000, 5_000), at(5_000, -5_000), at(25_000, -5_000), at(25_000, 5_000)], 0)
+  report = land.change_ground(road, :forbid)
+  expect report.deaths == [plants[0], plants[2]].map(plant => Death { plant, cause: :uprooted })
+  expect land.plants == [plants[1]]
 }
 
 // It takes a few dozen small changes between seasons before the plants are looked up by place.

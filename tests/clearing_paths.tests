@@ -1,6 +1,6 @@
 // Which plants are felled when a path is cleared.
 import random
-import thicket { Area, Death, Ground, Landscape }
+import thicket { Area, Death, Ground, Landscape, Point }
 import ./plot { at, bare, cells_of, poplar }
 
 test "clearing a path takes the plants on its edge, and leaves the map as it was" {
@@ -10,6 +10,19 @@ test "clearing a path takes the plants on its edge, and leaves the map as it was
   report = land.clear(Area.path([at(0, 0), at(8_000, 6_000)], 1_000))
   expect report.deaths == inside.map(plant => Death { plant, cause: :cleared })
   expect land.plants == outside and cells_of(land) == cells_of(bare())
+}
+
+// Above 64 points, a path's plants are found in another way.
+test "a path fells the same plants in the same order, however often its last point is repeated" {
+  var land = bare(), rng = random.new(1)
+  stems = [at(3_400, 3_800), at(3_400, 3_801), at(8_800, 6_600), at(8_801, 6_600)]
+  plants = stems.map(point => land.plant(0, point, edit rng))
+  var points: List<Point> = [at(0, 0)]
+  points.grow_to(each(2, 64, 65, 1_000), at(8_000, 6_000))
+
+  report = land.clear(Area.path(points, 1_000))
+  expect report.deaths == [plants[0], plants[2]].map(plant => Death { plant, cause: :cleared })
+  expect land.plants == [plants[1], plants[3]]
 }
 
 test "clearing a path of 500 km is exact to the millimeter" {

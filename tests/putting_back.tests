@@ -115,6 +115,15 @@ test "joined reports come back in order, and a plant that's in both comes back o
   expect land.plants.map(plant => (plant.id, plant.age)) == [(0, 6), (1, 6), (2, 6)]
 }
 
+test "part of a report brings back just its own plants, and the whole then brings the rest" {
+  var rng = random.new(1), land = three_trees(edit rng)
+  before = land.plants
+  felled = land.clear(everywhere)
+  expect land.put_back(Report { deaths: [felled.deaths[2]] }).seedlings == [before[2]]
+  expect land.plants == [before[2]]
+  expect land.put_back(felled).seedlings == [before[0], before[1]] and land.plants == before
+}
+
 // Grows a plant in the middle of the map, and fells it at age 5.
 fn fell_one(edit land: Landscape, edit rng: random.Rng) -> Report {
   land.plant(0, middle, edit rng)
@@ -153,6 +162,17 @@ test "a plant that was felled twice comes back only as it was the second time" {
   deaths = each(early.deaths + late.deaths, late.deaths + early.deaths)
   expect land.put_back(Report { deaths }).seedlings == [late.deaths[0].plant]
   expect land.plants == [late.deaths[0].plant] and land.plants[0].age == 15
+}
+
+test "if a plant is felled again as soon as it's back, either report brings it back, once" {
+  var rng = random.new(1), land = bare()
+  early = fell_one(edit land, edit rng)
+  land.put_back(early)
+  late = land.clear(Area.circle(middle, 1_000))
+
+  (first, second) = each((early, late), (late, early))
+  expect land.put_back(first).seedlings is [Plant { age: 5, .. }]
+  expect land.put_back(second) == Report {} and land.plants == [early.deaths[0].plant]
 }
 
 test "a copy's plant stays out, and doesn't shut out the one whose id it shares" {

@@ -1,23 +1,21 @@
 // How plants fare on soil that has become too dry or too wet for them.
 import random
-import thicket { Area, Cause, Death, Landscape, Percent, Plant, Point, Species }
-import ./plot { at, bare, hardy_poplar, poplar }
+import thicket { Area, Cause, Death, Landscape, Percent, Plant, Species }
+import ./plot { at, bare, hardy_poplar, middle, poplar }
 
-const spot = Point { x: 5_000, y: 5_000 }
-
-// Makes the cell under `spot` soil of this wetness, which kills nothing by itself.
+// Makes the cell in the middle soil of this wetness, which kills nothing by itself.
 fn set_wetness(edit land: Landscape, wetness: Percent) {
   before = land.plants
-  expect land.change_ground(Area.circle(spot, 0), :soil(wetness)).deaths.is_empty()
+  expect land.change_ground(Area.circle(middle, 0), :soil(wetness)).deaths.is_empty()
   expect land.plants == before
 }
 
 // Returns a landscape whose one plant has stood for two seasons on soil that's too wet.
 fn after_two_wet_seasons() -> Landscape {
   var land = bare(hardy_poplar), rng = random.new(1)
-  seedling = land.plant(0, spot, edit rng)
+  seedling = land.plant(0, middle, edit rng)
   set_wetness(edit land, 61)
-  expect land.plant(0, at(5_001, 5_000), edit rng) fails :too_wet
+  expect land.plant(0, at(15_001, 15_000), edit rng) fails :too_wet
   for _ in 0..2 { land.advance(edit rng) }
   expect seedling.stress == 0 and land.plants == [Plant { ..seedling, age: 2, stress: 2 }]
   land
@@ -39,9 +37,17 @@ test "a season on suitable soil ends a plant's stress, and it grows in that seas
   expect land.plants is [plant] and plant.stress == 0 and plant.height == doubled
 }
 
+test "soil that's mended and spoiled again between seasons leaves a plant's stress as it was" {
+  var land = after_two_wet_seasons(), rng = random.new(1)
+  set_wetness(edit land, 50)
+  expect land.plants is [Plant { stress: 2, .. }]
+  set_wetness(edit land, 61)
+  expect land.advance(edit rng).deaths is [Death { cause: :drowning, plant }] and plant.stress == 3
+}
+
 test "with no endurance, one season on the wrong soil kills, but a spell between seasons doesn't" {
   var land = bare(), rng = random.new(1)
-  seedling = land.plant(0, spot, edit rng)
+  seedling = land.plant(0, middle, edit rng)
   for wetness in [0, 50] { set_wetness(edit land, wetness) }
   land.advance(edit rng)
   expect land.plants is [plant] and plant.stress == 0 and plant.height == 2 * seedling.height
@@ -51,7 +57,7 @@ test "with no endurance, one season on the wrong soil kills, but a spell between
 
 test "a plant that's too old dies of that, even in a drought" {
   var land = bare(Species { ..poplar, lifespan: 1 }), rng = random.new(1)
-  land.plant(0, spot, edit rng)
+  land.plant(0, middle, edit rng)
   set_wetness(edit land, 0)
   expect land.advance(edit rng).deaths is [Death { cause: :old_age, .. }]
 }
@@ -59,9 +65,9 @@ test "a plant that's too old dies of that, even in a drought" {
 test "plants on the wrong soil still cast shade and die of it, unless they drown first" {
   endurance = each(2, 0)
   var land = bare(Species { ..poplar, endurance }), rng = random.new(1)
-  land.plant(0, spot, edit rng)
+  land.plant(0, middle, edit rng)
   for _ in 0..5 { land.advance(edit rng) }
-  land.plant(0, spot, edit rng)
+  land.plant(0, middle, edit rng)
   set_wetness(edit land, 100)
   deaths = land.advance(edit rng).deaths
   if endurance == 2 {
@@ -76,7 +82,7 @@ test "a plant on the wrong soil drops no seed, and seeds again as soon as the so
   var land =
     bare(Species { ..hardy_poplar, growth: 20_000, seeds_per_season: 100.0, seed_range: 15_000 })
   var rng = random.new(1)
-  land.plant(0, spot, edit rng)
+  land.plant(0, middle, edit rng)
   set_wetness(edit land, 61)
   for _ in 0..2 { expect land.advance(edit rng).seedlings.is_empty() }
   set_wetness(edit land, 50)
