@@ -189,12 +189,11 @@ fn check_counts_and_map(before: Landscape, report: Report, after: Landscape, cel
   for at, cell in cells { expect after.ground.cell_at(corner_of(at)) == cell }
 }
 
-// The same, for a change whose seedlings have just taken root.
-fn check_books(before: Landscape, report: Report, after: Landscape, cells: [Cell]) {
-  check_counts_and_map(before, report, after, cells)
-  for plant in report.seedlings {
+// Checks that these plants are newly sprouted, each on soil that suits its species.
+fn check_rooting(seedlings: [Plant], species: [Species], cells: [Cell]) {
+  for plant in seedlings {
     expect plant.age == 0 and plant.stress == 0
-    expect suits(cells, after.species[plant.species], plant.position)
+    expect suits(cells, species[plant.species], plant.position)
   }
 }
 
@@ -203,6 +202,110 @@ data History {
   reports: List<Report> = [],
   // The plants that this landscape has felled, until each felling is undone.
   fellings: List<Plant> = [],
+}
+
+// Counts back from the latest report, and starts again after the earliest.
+fn History.earlier(self, reports_ago: Few) -> Report? {
+  if @reports.is_empty() { return none }
+  @reports[@reports.size - 1 - reports_ago % @reports.size]
+}
+
+// Returns entries from all of the reports, in any order, with some left out and some repeated.
+fn History.mixture(self, seed: Int) -> Report {
+  var rng = random.new(seed)
+  entries = @reports.flat_map(report => report.deaths + report.deaths)
+  var deaths = entries.filter(_ => rng.chance(0.5))
+  rng.shuffle(edit deaths)
+  Report { deaths }
+}
+
+// Returns the seedling, or nothing if the ground refused it.
+fn check_planting(
+  edit land: Landscape,
+  kind: Kind,
+  point: Point,
+  cells: [Cell],
+  edit rng: random.Rng,
+) -> List<Plant> {
+  before = land
+  is_suitable = suits(cells, land.species[kind], point)
+  seedling = land.plant(kind, point, edit rng) catch _ {
+    expect not is_suitable and land.plants == before.plants
+    return []
+  }
+
+  expect is_suitable and land.plants == before.plants + [seedling]
+  [seedling]
+}
+
+// Returns the seedlings.
+fn check_scattering(
+  edit land: Landscape,
+  kind: Kind,
+  count: Few,
+  cells: [Cell],
+  edit rng: random.Rng,
+) -> List<Plant> {
+  before = land
+  report = land.scatter(kind, count, edit rng)
+  check_counts_and_map(before, report, land, cells)
+  check_rooting(report.seedlings, land.species, cells)
+  expect land.plants == before.plants + report.seedlings
+  expect report.seedling_count(kind) == report.seedlings.size and report.seedlings.size <= count
+  report.seedlings
+}
+
+// Returns the seedlings of all of the seasons.
+fn check_advancing(
+  edit land: Landscape,
+  seasons: Few,
+  cells: [Cell],
+  edit rng: random.Rng,
+) -> List<Plant> {
+  var seedlings = List<Plant>()
+  for _ in 0..seasons {
+    before = land
+    report = land.advance(edit rng)
+    check_counts_and_map(before, report, land, cells)
+    check_rooting(report.seedlings, land.species, cells)
+    check_season(before, report, land, cells)
+    seedlings.extend(report.seedlings)
+  }
+
+  seedlings
+}
+
+fn check_clearing(edit land: Landscape, area: Area, cells: [Cell], edit history: History) {
+  before = land
+  report = land.clear(area)
+  check_counts_and_map(before, report, land, cells)
+
+  felled = before.plants.filter(plant => reaches(area, plant.position, 1))
+  expect report == Report { deaths: felled.map(plant => Death { plant, cause: :cleared }) }
+  expect land.plants == before.plants.filter(plant => not reaches(area, plant.position, 1))
+  history.reports.push(report)
+  history.fellings.extend(felled)
+}
+
+fn check_changing_ground(
+  edit land: Landscape,
+  area: Area,
+  change: GroundChange,
+  edit cells: [Cell],
+  edit history: History,
+) {
+  before = land
+  report = land.change_ground(area, change)
+  for at, edit cell in cells {
+    if reaches(area, corner_of(at), cell_size) { cell = changed(cell, change) }
+  }
+
+  check_counts_and_map(before, report, land, cells)
+
+  uprooted = before.plants.filter(plant => cell_under(cells, plant) == :forbidden)
+  expect report == Report { deaths: uprooted.map(plant => Death { plant, cause: :uprooted }) }
+  expect land.plants == before.plants.filter(plant => cell_under(cells, plant) != :forbidden)
+  history.reports.push(report)
 }
 
 // Puts a report back, and checks that it undoes just the fellings that it lists, if they're on
@@ -222,6 +325,23 @@ fn check_putting_back(edit land: Landscape, given: Report, cells: [Cell], edit h
   history.fellings.retain(plant => not returning.has(plant))
 }
 
+// Adds a copy's report to the history. The copy undoes some of the same fellings, and gives the
+// next ids to plants of its own.
+fn fell_a_copy(
+  land: Landscape,
+  seasons: Few,
+  cells: [Cell],
+  edit history: History,
+  edit rng: random.Rng,
+) {
+  var other = copy land, its_history = copy history
+  check_putting_back(edit other, history.mixture(seasons), cells, edit its_history)
+  _ = check_scattering(edit other, 0, 6, cells, edit rng)
+  _ = check_advancing(edit other, seasons % 3, cells, edit rng)
+  check_clearing(edit other, everywhere.area(), cells, edit its_history)
+  history.reports = its_history.reports
+}
+
 // Takes a step, and returns the new plants that it added.
 fn take_step(
   edit land: Landscape,
@@ -230,95 +350,22 @@ fn take_step(
   edit history: History,
   edit rng: random.Rng,
 ) -> List<Plant> {
-  before = land
   match step {
-    :plant(kind, spot) => {
-      is_suitable = suits(cells, land.species[kind], spot.point())
-      seedling = land.plant(kind, spot.point(), edit rng) catch _ {
-        expect not is_suitable and land.plants == before.plants
-        return []
-      }
-
-      expect is_suitable and land.plants == before.plants + [seedling]
-      [seedling]
+    :plant(kind, spot) => return check_planting(edit land, kind, spot.point(), cells, edit rng)
+    :scatter(kind, count) => return check_scattering(edit land, kind, count, cells, edit rng)
+    :advance(seasons) => return check_advancing(edit land, seasons, cells, edit rng)
+    :clear(shape) => check_clearing(edit land, shape.area(), cells, edit history)
+    :change(shape, change) =>
+      check_changing_ground(edit land, shape.area(), change, edit cells, edit history)
+    :put_back(reports_ago) => if history.earlier(reports_ago) is some(report) {
+      check_putting_back(edit land, report, cells, edit history)
     }
-    :scatter(kind, count) => {
-      report = land.scatter(kind, count, edit rng)
-      check_books(before, report, land, cells)
-      expect land.plants == before.plants + report.seedlings
-      expect report.seedling_count(kind) == report.seedlings.size and report.seedlings.size <= count
-      report.seedlings
-    }
-    :advance(seasons) => {
-      var seedlings = List<Plant>()
-      for _ in 0..seasons {
-        last = land
-        report = land.advance(edit rng)
-        check_books(last, report, land, cells)
-        check_season(last, report, land, cells)
-        seedlings.extend(report.seedlings)
-      }
-
-      seedlings
-    }
-    :clear(shape) => {
-      area = shape.area()
-      report = land.clear(area)
-      check_books(before, report, land, cells)
-      expect land.plants == before.plants.filter(plant => not reaches(area, plant.position, 1))
-      felled = before.plants.filter(plant => reaches(area, plant.position, 1))
-      expect report.deaths.map(death => death.plant) == felled
-      expect report.deaths.all(death => death.cause == :cleared)
-      history.reports.push(report)
-      history.fellings.extend(felled)
-      []
-    }
-    :change(shape, change) => {
-      report = land.change_ground(shape.area(), change)
-      for at, edit cell in cells {
-        if reaches(shape.area(), corner_of(at), cell_size) { cell = changed(cell, change) }
-      }
-
-      check_books(before, report, land, cells)
-      expect land.plants == before.plants.filter(plant => cell_under(cells, plant) != :forbidden)
-      uprooted = before.plants.filter(plant => cell_under(cells, plant) == :forbidden)
-      expect report.deaths.map(death => death.plant) == uprooted
-      expect report.deaths.all(death => death.cause == :uprooted)
-      history.reports.push(report)
-      []
-    }
-    :put_back(reports_ago) => {
-      count = history.reports.size
-      if count == 0 { return [] }
-      earlier = history.reports[count - 1 - reports_ago % count]
-      check_putting_back(edit land, earlier, cells, edit history)
-      []
-    }
-    :put_back_mixture(seed) => {
-      // It has entries from all of the reports, in any order, with some left out and some repeated.
-      var mixer = random.new(seed)
-      entries = history.reports.flat_map(report => report.deaths + report.deaths)
-      var deaths = entries.filter(_ => mixer.chance(0.5))
-      mixer.shuffle(edit deaths)
-      check_putting_back(edit land, Report { deaths }, cells, edit history)
-      []
-    }
-    :fell_a_copy(seasons) => {
-      // The copy undoes some of the same fellings, and gives the next ids to plants of its own.
-      var other = copy land, its_history = copy history
-      for its_step in [
-        Step.put_back_mixture(seasons),
-        :scatter(0, 6),
-        :advance(seasons % 3),
-        :clear(everywhere),
-      ] {
-        _ = take_step(edit other, its_step, edit cells, edit its_history, edit rng)
-      }
-
-      history.reports = its_history.reports
-      []
-    }
+    :put_back_mixture(seed) =>
+      check_putting_back(edit land, history.mixture(seed), cells, edit history)
+    :fell_a_copy(seasons) => fell_a_copy(land, seasons, cells, edit history, edit rng)
   }
+
+  []
 }
 
 fn play(steps: [Step], seed: Int) -> List<Plant> {
