@@ -176,10 +176,10 @@ These hold for every call that returns, on a landscape of any size.
 - That a wood whose ground is never changed grows as it did before the ground could be changed, for three recorded woods (tests/unchanged.tests). That it's as quick was only measured by hand.
 - That calls return. Overflow, indexes and the ranges of numbers are checked at run time, and panic. tests/limits.tests tries species, maps and paths at the ends of their ranges, and test/large_wood.stet runs over a million plants.
 - That a season among crowded plants takes at most six times as long as in an open wood, for about 60 landscapes of 100,000 plants (test/crowds.stet).
-- That changing the ground along a path of 500 points takes at most three times as long as a season, for four shapes of path (test/long_paths.stet).
+- That changing the ground along a path of 500 points takes at most three times as long as a season, for four shapes of path (test/changing_ground_along_paths.stet).
 - That putting back 20,000 plants in a wood of 100,000 takes less time than a season, and that seasons take less than twice as long with a million plants away (test/putting_back.stet).
 - That forbidding 10,000 cells one at a time among 100,000 plants takes at most five seasons, on maps where up to a quarter of the cells have a plant, or twice as long as making soil if they're forbidden already (test/many_edits.stet).
-- That clearing a path of 20,000 points among a million plants takes no longer than a season, for four shapes and three widths, or three seasons if it retraces the map's diagonal at every point (test/long_tracks.stet).
+- That clearing a path of 20,000 points among a million plants takes no longer than a season, for four shapes and three widths, or three seasons if it retraces the map's diagonal at every point (test/clearing_along_paths.stet).
 - That a wood that's cleared and put straight back goes on to grow the same, and that a landscape and its copy can each undo the same felling (tests/putting_back.tests).
 
 tests/model.tests also runs random landscapes against a plain model of the rules.

@@ -1,10 +1,8 @@
 // Checks that a season's time depends on how many plants there are, and not on how they're crowded.
 // No claim says that, since a search that compares every pair gets the same answers.
-//
-// Each landscape is timed against an open wood with as many plants, so the speed of the machine
-// doesn't matter.
 import random
 import thicket { Ground, Landscape, Point, Species }
+import ./common { Timing, is_quick, time_of }
 
 // Comparing each crown with all that it overlaps is tens or hundreds of times as slow as the wood.
 const greatest_slowdown = 6
@@ -85,25 +83,20 @@ fn planted(stands: [Stand], edit rng: random.Rng) -> Landscape {
 fn season_time(stands: [Stand]) -> Duration {
   var rng = random.new(1)
   var land = planted(stands, edit rng)
-  start = Clock.monotonic()
-  land.advance(edit rng)
-  Clock.monotonic() - start
+  time_of(() => { land.advance(edit rng) })
 }
 
-// The two are timed together, and up to three times, since the machine may be busy for a while.
-fn is_quick(stands: [Stand]) -> Bool {
-  for _ in 0..3 {
-    (usual, taken) = (season_time([open_wood]), season_time(stands))
-    if taken <= usual * greatest_slowdown { return true }
-    Console.print("A season took {taken.ms()} ms, against the wood's {usual.ms()}, for {stands}")
-  }
-
-  false
+// The open wood has as many plants.
+fn against_the_open_wood(stands: [Stand]) -> Timing {
+  usual = season_time([open_wood])
+  Timing { taken: season_time(stands), allowed: usual * greatest_slowdown }
 }
 
 fn main() -> u8 {
   var landscapes: List<List<Stand>> = [[seedbed], [reeds, creepers], [heap, tuft]]
   var rng = random.new(1)
   for _ in 0..60 { landscapes.push(random_stands(edit rng)) }
-  if landscapes.count(stands => not is_quick(stands)) > 0 { 1 } else { 0 }
+  results =
+    landscapes.map(stands => is_quick("A season of {stands}", () => against_the_open_wood(stands)))
+  if results.has(false) { 1 } else { 0 }
 }

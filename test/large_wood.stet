@@ -3,20 +3,12 @@
 // of seeds is right.
 import random
 import thicket { Area, Ground, Landscape, Point, Species }
+import ./common { instant_tree }
 
 const width = 5_000_000
 
 // Its seeds fall at its stem, so none is lost off the map.
-const tree = Species {
-  name: "tree",
-  growth: 20_000,
-  full_height: 20_000,
-  full_crown_radius: 4_000,
-  seeds_per_season: 0.5,
-  seed_range: 0,
-  lifespan: 60,
-  shade_tolerance: 80,
-}
+const tree = Species { ..instant_tree, seed_range: 0 }
 
 fn ensure(holds: Bool, what: Str) {
   if not holds { panic("it isn't true that {what}") }

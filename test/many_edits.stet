@@ -1,48 +1,19 @@
 // Checks that forbidding 10,000 cells one at a time, among 100,000 plants, is quick. No claim says
 // that, since going through every plant in each call gets the same answers.
 import random
-import thicket { Area, BadGround, Cell, Ground, GroundChange, Landscape, Point, Species }
-
-const tree = Species {
-  name: "tree",
-  growth: 20_000,
-  full_height: 20_000,
-  full_crown_radius: 4_000,
-  seeds_per_season: 0.5,
-  seed_range: 30_000,
-  lifespan: 60,
-  shade_tolerance: 80,
-}
-
-data Timing { taken: Duration, allowed: Duration }
-
-fn time_of(call: fn()) -> Duration {
-  start = Clock.monotonic()
-  call()
-  Clock.monotonic() - start
-}
+import thicket { Area, Cell, Ground, GroundChange, Landscape, Point }
+import ./common { Timing, instant_tree, is_quick, time_of }
 
 fn five_seasons(take land: Landscape) -> Duration {
   var rng = random.new(1)
   time_of(() => { land.advance(edit rng) }) * 5
 }
 
-// It's timed up to three times, since the machine may be busy for a while.
-fn is_quick(name: Str, measure: fn() -> Timing fails BadGround) -> Bool {
-  for _ in 0..3 {
-    Timing { taken, allowed } = measure()
-    Console.print("{name} took {taken.ms()} ms, of {allowed.ms()} allowed")
-    if taken <= allowed { return true }
-  }
-
-  false
-}
-
 // The first twentieth of its rows are a lake.
 fn wood(columns: Int = 2_000, rows: Int = 2_000, cell_size: Int = 750) -> Landscape {
   count = columns * rows
   cells = List.filled_by(count, at => if at < count / 20 { Cell.forbidden } else { Cell.soil(50) })
-  var land = Landscape(Ground(columns, cell_size, cells), [tree]), rng = random.new(1)
+  var land = Landscape(Ground(columns, cell_size, cells), [instant_tree]), rng = random.new(1)
   land.scatter(0, 105_000, edit rng)
   land
 }

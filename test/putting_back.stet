@@ -3,12 +3,13 @@
 // answers.
 import random
 import thicket { Area, Ground, Landscape, Point, Species }
+import ./common { Timing, is_quick, time_of }
 
 const width = 1_500_000
 
 // It drops no seed and its crowns hardly meet, so its seasons are quick ones.
-const tree = Species {
-  name: "tree",
+const sapling = Species {
+  name: "sapling",
   growth: 1_000,
   full_height: 20_000,
   full_crown_radius: 2_000,
@@ -18,48 +19,30 @@ const tree = Species {
   shade_tolerance: 100,
 }
 
-fn time_of(call: fn()) -> Duration {
-  start = Clock.monotonic()
-  call()
-  Clock.monotonic() - start
+fn bare() -> Landscape { Landscape(Ground(1, width, [:soil(50)]), [sapling]) }
+
+fn put_back_a_fifth(is_shuffled: Bool) -> Timing {
+  var land = bare(), rng = random.new(1)
+  land.scatter(0, 100_000, edit rng)
+  before = land.plants
+  var felled = land.clear(Area.rectangle(Point { x: 0, y: 0 }, Point { x: 305_000, y: width }))
+  if felled.deaths.size < 20_000 { panic("too few plants were felled") }
+  if is_shuffled { rng.shuffle(edit felled.deaths) }
+
+  taken = time_of(() => { land.put_back(felled) })
+  if land.plants != before { panic("the wood isn't as it was") }
+  Timing { taken, allowed: time_of(() => { land.advance(edit rng) }) }
 }
 
-// The two are timed together, and up to three times, since the machine may be busy for a while.
-fn is_quick(is_shuffled: Bool) -> Bool {
-  for _ in 0..3 {
-    var land = Landscape(Ground(1, width, [:soil(50)]), [tree]), rng = random.new(1)
-    land.scatter(0, 100_000, edit rng)
-    before = land.plants
-    var felled = land.clear(Area.rectangle(Point { x: 0, y: 0 }, Point { x: 305_000, y: width }))
-    if felled.deaths.size < 20_000 { panic("too few plants were felled") }
-    if is_shuffled { rng.shuffle(edit felled.deaths) }
-
-    taken = time_of(() => { land.put_back(felled) })
-    if land.plants != before { panic("the wood isn't as it was") }
-
-    season = time_of(() => { land.advance(edit rng) })
-    if taken < season { return true }
-    Console.print("Putting back took {taken.ms()} ms, against a season's {season.ms()}")
-  }
-
-  false
+fn seasons_with_a_million_away() -> Timing {
+  var cleared = bare(), rng = random.new(1)
+  cleared.scatter(0, 1_000_000, edit rng)
+  cleared.clear(Area.circle(Point { x: 0, y: 0 }, 2 * width))
+  usual = time_of_seasons(bare())
+  Timing { taken: time_of_seasons(cleared), allowed: usual * 2 }
 }
 
 // The wood is small, so that even one pass over the million that are away would show.
-fn seasons_ignore_the_felled() -> Bool {
-  bare = Landscape(Ground(1, width, [:soil(50)]), [tree])
-  var cleared = copy bare, rng = random.new(1)
-  cleared.scatter(0, 1_000_000, edit rng)
-  cleared.clear(Area.circle(Point { x: 0, y: 0 }, 2 * width))
-  for _ in 0..3 {
-    (usual, taken) = (time_of_seasons(copy bare), time_of_seasons(copy cleared))
-    if taken < usual * 2 { return true }
-    Console.print("Seasons took {taken.ms()} ms after a clearing, against {usual.ms()}")
-  }
-
-  false
-}
-
 fn time_of_seasons(take land: Landscape) -> Duration {
   var rng = random.new(1)
   land.scatter(0, 500, edit rng)
@@ -69,6 +52,11 @@ fn time_of_seasons(take land: Landscape) -> Duration {
 }
 
 fn main() -> u8 {
-  results = [is_quick(is_shuffled: false), is_quick(is_shuffled: true), seasons_ignore_the_felled()]
+  results = [
+    is_quick("Putting back in order", () => put_back_a_fifth(is_shuffled: false)),
+    is_quick("Putting back shuffled", () => put_back_a_fifth(is_shuffled: true)),
+    is_quick("Seasons after a clearing", seasons_with_a_million_away),
+  ]
+
   if results.has(false) { 1 } else { 0 }
 }

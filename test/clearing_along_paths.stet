@@ -2,38 +2,15 @@
 // a season. No claim says that, since comparing every plant with every stretch gets the same
 // answers.
 import random
-import thicket { Area, Cell, Ground, Landscape, Point, Species }
+import thicket { Area, Cell, Ground, Landscape, Point }
+import ./common { Timing, instant_tree, is_quick, time_of }
 
 const width = 5_000_000
 const point_count = 20_000
 
-const tree = Species {
-  name: "tree",
-  growth: 20_000,
-  full_height: 20_000,
-  full_crown_radius: 4_000,
-  seeds_per_season: 0.5,
-  seed_range: 30_000,
-  lifespan: 60,
-  shade_tolerance: 80,
-}
-
-fn time_of(call: fn()) -> Duration {
-  start = Clock.monotonic()
-  call()
-  Clock.monotonic() - start
-}
-
-// It's timed up to three times, since the machine may be busy for a while.
-fn is_quick(name: Str, track: Area, wood: Landscape, allowed: Duration) -> Bool {
-  for _ in 0..3 {
-    var land = copy wood
-    taken = time_of(() => { land.clear(track) })
-    Console.print("The {name} took {taken.ms()} ms, of {allowed.ms()} allowed")
-    if taken <= allowed { return true }
-  }
-
-  false
+fn clear_a_copy(wood: Landscape, track: Area, allowed: Duration) -> Timing {
+  var land = copy wood
+  Timing { taken: time_of(() => { land.clear(track) }), allowed }
 }
 
 // A coordinate that swings this far to either side of the map's middle.
@@ -42,7 +19,7 @@ fn wave(amplitude: Int, radians: F64) -> Int {
 }
 
 fn main() -> u8 {
-  var wood = Landscape(Ground(2_000, 2_500, List.filled(4_000_000, Cell.soil(50))), [tree])
+  var wood = Landscape(Ground(2_000, 2_500, List.filled(4_000_000, Cell.soil(50))), [instant_tree])
   var rng = random.new(1)
   wood.scatter(0, 1_000_000, edit rng)
   bends = List.filled_by(point_count, at => {
@@ -77,7 +54,8 @@ fn main() -> u8 {
   ] {
     allowed = season * seasons
     for radius in [0, 2_000, 1_000_000] {
-      if not is_quick("{name} of radius {radius}", Area.path(copy points, radius), wood, allowed) {
+      track = Area.path(copy points, radius)
+      if not is_quick("The {name} of radius {radius}", () => clear_a_copy(wood, track, allowed)) {
         slow += 1
       }
     }
