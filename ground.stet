@@ -1,9 +1,9 @@
 // The map that plants grow on.
 part proofs/ground
 
-import ./geometry {
-  Area, Length, Piece, Point, any_overlaps, max_length, near_pieces_suffice, point_is_overlapped,
-}
+import ./area { Area, point_is_overlapped }
+import ./geometry { Length, Point, max_length }
+import ./piece { Piece, any_overlaps, near_pieces_suffice }
 import ./rectangle { Rectangle }
 
 pub type Percent = Int where 0 <= it <= 100

@@ -5,7 +5,8 @@
 part proofs/landscape
 
 import random
-import ./geometry { Area, Point }
+import ./area { Area }
+import ./geometry { Point }
 import ./ground { Ground, GroundChange, forbidding_leaves_no_soil }
 import ./light {
   fair_light_ignores_order, fair_light_spares_the_taller, has_fair_light, only_the_overtopped_lose,

@@ -1,5 +1,5 @@
 // Rules about several calls in a row. Each function makes the real calls, and claims their outcome.
-import ./geometry { Area }
+import ./area { Area }
 import ./landscape { Landscape, undoing_restores_the_away }
 
 // Clearing an area and putting it straight back leaves the landscape as it was, down to the next id

@@ -4,6 +4,7 @@
 
 pub module
 
+import ./area
 import ./geometry
 import ./ground
 import ./landscape
@@ -18,7 +19,7 @@ pub type Species = species.Species
 pub type Ground = ground.Ground
 pub type Cell = ground.Cell
 pub type Point = geometry.Point
-pub type Area = geometry.Area
+pub type Area = area.Area
 pub type GroundChange = ground.GroundChange
 
 // What comes back.

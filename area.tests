@@ -1,3 +1,5 @@
+import ./geometry { max_length }
+
 test "a circle includes its edge" {
   circle = Area.circle(Point { x: 10, y: 20 }, 5)
   expect circle.has(Point { x: 13, y: 16 }) and not circle.has(Point { x: 14, y: 16 })

@@ -1,5 +1,5 @@
 // Why an area's pieces can stand in for it.
-part of geometry
+part of area
 
 proof fn first_stretch_adds_nothing(area: Area, target: Rectangle) {
   claim if area is :path(points, radius) {
@@ -10,18 +10,6 @@ proof fn first_stretch_adds_nothing(area: Area, target: Rectangle) {
   if area is :path(points, radius) and points.size >= 2 {
     start_is_in_stretch(Stretch { from: points[0], to: points[1], radius }, target)
   }
-}
-
-// The pieces that miss a rectangle miss all that's inside it.
-pub proof fn near_pieces_suffice(
-  pieces: [Piece],
-  near: [Piece],
-  inner: Rectangle,
-  outer: Rectangle,
-) {
-  require outer.has(inner.low), outer.has(inner.high)
-  require near == pieces.filter(piece => piece.overlaps(outer))
-  claim any_overlaps(near, inner) == any_overlaps(pieces, inner)
 }
 
 // An area overlaps every rectangle around one of its points.
