@@ -163,9 +163,9 @@ internal fn Ground.change(edit self, area: Area, change: GroundChange) -> ignora
   }
 
   whole_map = Block { left: 0, right: @columns, top: 0, bottom: @rows }
-  var lost: Rectangle? = none
-  @change_block(whole_map, area.pieces(), change, edit lost)
-  lost
+  var newly_forbidden: Rectangle? = none
+  @change_block(whole_map, area.pieces(), change, edit newly_forbidden)
+  newly_forbidden
 }
 
 // The cells in columns `left..right` of rows `top..bottom`.
@@ -176,19 +176,20 @@ data Block { left: Length, right: Length, top: Length, bottom: Length }
 const small_block = 32
 
 // Halves a block until it's small, and passes down only the pieces that touch it. So a cell is only
-// compared with the parts of a path that come near it, and no cell is reached twice.
+// compared with the parts of a path that come near it, and no cell is reached twice. The
+// rectangle `newly_forbidden` grows to take in each cell of soil that's forbidden.
 fn Ground.change_block(
   edit self,
   block: Block,
   pieces: [Piece],
   change: GroundChange,
-  edit lost: Rectangle?,
+  edit newly_forbidden: Rectangle?,
 ) {
   require block.right <= @columns, block.bottom <= @rows
   decreases (block.right - block.left) + (block.bottom - block.top)
   claim terminates
   claim @has_shape_of(old self)
-  claim @adds_losses(old self, old lost, lost)
+  claim @extends_bounds(old self, old newly_forbidden, newly_forbidden)
   claim every at, cell in old @cells {
     @cells[at]
       == if block.has(at, @columns) and any_overlaps(pieces, (old self).square_at(at)) {
@@ -212,13 +213,13 @@ fn Ground.change_block(
   if near.is_empty() { return }
 
   if (right - left) * (bottom - top) <= small_block {
-    @change_cells(block, near, change, edit lost)
+    @change_cells(block, near, change, edit newly_forbidden)
   } else {
     (first, second) = block.halves()
 
     // allow(deep-input): each level halves the block
-    @change_block(first, near, change, edit lost)
-    @change_block(second, near, change, edit lost)
+    @change_block(first, near, change, edit newly_forbidden)
+    @change_block(second, near, change, edit newly_forbidden)
   }
 }
 
@@ -227,21 +228,24 @@ fn Ground.change_cells(
   block: Block,
   pieces: [Piece],
   change: GroundChange,
-  edit lost: Rectangle?,
+  edit newly_forbidden: Rectangle?,
 ) {
   require block.right <= @columns, block.bottom <= @rows
   claim @is_done_before(block.bottom, 0, old self, block, pieces, change)
-  claim @adds_losses(old self, old lost, lost)
+  claim @extends_bounds(old self, old newly_forbidden, newly_forbidden)
 
   for row in block.top..block.bottom {
     for column in block.left..block.right {
       invariant @is_done_before(row, column, old self, block, pieces, change)
-      invariant @adds_losses(old self, old lost, lost)
+      invariant @extends_bounds(old self, old newly_forbidden, newly_forbidden)
 
       square = @outline(Block { left: column, right: column + 1, top: row, bottom: row + 1 })
       if pieces.any(piece => piece.touches(square)) {
         at = row * @columns + column
-        if change == :forbid and @cells[at] != :forbidden { lost = square.union(lost else square) }
+        if change == :forbid and @cells[at] != :forbidden {
+          newly_forbidden = square.union(newly_forbidden else square)
+        }
+
         @cells[at] = change.applied_to(@cells[at])
       }
     }

@@ -76,9 +76,9 @@ pub type Landscape {
     }
   }
 
-  // The index is never out of date.
+  // The index is never out of date, and will look for the next seedling among the unlisted.
   claim every plant in @plants { @index.can_find(plant) }
-  claim @index.is_older_than(@next_id)
+  claim @index.is_unlisted(@next_id)
 
 spec fn Landscape.has_given(self, id: Int) -> Bool { 0 <= id < @next_id }
 
@@ -376,12 +376,12 @@ pub fn Landscape.change_ground(edit self, area: Area, change: GroundChange) -> i
     }
   }
 
-  lost = @ground.change(area, change)
+  newly_forbidden = @ground.change(area, change)
   @is_ground_changed = true
-  bounds = lost else return Report {}
+  bounds = newly_forbidden else return Report {}
 
   // Over this much of the map, it's quicker to go through all of the plants than to look them up.
-  if bounds.area() > @ground.width() * @ground.depth() / 10 {
+  if bounds.point_count() > @ground.width() * @ground.depth() / 10 {
     return kill_where(edit @plants, :uprooted, plant => is_forbidden(plant, @ground))
   }
 

@@ -34,7 +34,7 @@ pub fn Rectangle.is_in_first_half(self, point: Point) -> Bool {
 }
 
 // The number of whole points in it.
-pub fn Rectangle.area(self) -> Int { (@high.x - @low.x + 1) * (@high.y - @low.y + 1) }
+pub fn Rectangle.point_count(self) -> Int { (@high.x - @low.x + 1) * (@high.y - @low.y + 1) }
 
 // The smallest rectangle that has both.
 pub fn Rectangle.union(self, other: Rectangle) -> Rectangle {

@@ -25,16 +25,17 @@ pub type StemIndex {
 }
   claim @stems.sorted((a, b) => @axis.along(a.position) < @axis.along(b.position))
 
-pub spec fn StemIndex.is_older_than(self, id: Int) -> Bool { @first_unlisted_id <= id }
+// Whether the plant with this id is too new to be listed, as any with a later id is too.
+pub spec fn StemIndex.is_unlisted(self, id: Int) -> Bool { @first_unlisted_id <= id }
 
 pub spec fn StemIndex.can_find(self, plant: Plant) -> Bool {
-  @is_older_than(plant.id) or @stems.has(stem_of(plant))
+  @is_unlisted(plant.id) or @stems.has(stem_of(plant))
 }
 
 pub fn StemIndex.empty() -> StemIndex { StemIndex { stems: [], axis: :x, first_unlisted_id: 0 } }
 
 pub fn StemIndex.new(plants: [Plant], next_id: Int, ground: Ground) -> StemIndex {
-  claim result.is_older_than(next_id) and every plant in plants { result.can_find(plant) }
+  claim result.is_unlisted(next_id) and every plant in plants { result.can_find(plant) }
 
   axis = if ground.columns >= ground.rows { Axis.x } else { Axis.y }
   var stems = plants.map(stem_of)

@@ -34,18 +34,18 @@ spec fn Ground.is_done_before(
   }
 }
 
-// Whether `lost` has all of `lost_before`, and each cell that's been forbidden since an earlier
+// Whether `bounds` has all of `bounds_before`, and each cell that's been forbidden since an earlier
 // map.
-spec fn Ground.adds_losses(
+spec fn Ground.extends_bounds(
   self,
   before: Ground,
-  lost_before: Rectangle?,
-  lost: Rectangle?,
+  bounds_before: Rectangle?,
+  bounds: Rectangle?,
 ) -> Bool {
-  (if lost_before is some(earlier) { encloses(lost, earlier) } else { true })
+  (if bounds_before is some(earlier) { encloses(bounds, earlier) } else { true })
     and @cells.size == before.cells.size
     and every at, cell in before.cells {
-      if @cells[at] == :forbidden and cell != :forbidden { encloses(lost, before.square_at(at)) }
+      if @cells[at] == :forbidden and cell != :forbidden { encloses(bounds, before.square_at(at)) }
     }
 }
 
