@@ -5,6 +5,8 @@
 //
 // The tree divides crowns by radius as well as by place. Otherwise a box of thin, tall crowns and
 // wide, low ones would seem both wide and tall, and every search nearby would have to open it.
+part proofs/canopy
+
 import ./crown { Crown, light_through, overlaps }
 import ./geometry { Coordinate }
 import ./ground { Percent }
@@ -202,19 +204,4 @@ spec fn crowns_in(contents: Contents) -> [Crown] {
     :leaf(crowns) => crowns
     :split(first, second) => crowns_in(first.contents) + crowns_in(second.contents)
   }
-}
-
-proof fn out_of_reach(bounds: Bounds, neighbor: Crown, crown: Crown) {
-  require bounds.holds(neighbor), not bounds.may_shade(crown)
-  claim crown.cover_from(neighbor) == 0
-
-  // The neighbor is no nearer than the box, and no wider than the box allows.
-  squares_keep_order(bounds.x.gap(crown.center.x), crown.center.x - neighbor.center.x)
-  squares_keep_order(bounds.y.gap(crown.center.y), crown.center.y - neighbor.center.y)
-  squares_keep_order(crown.radius + neighbor.radius, bounds.radius.high + crown.radius)
-}
-
-proof fn squares_keep_order(small: Int, large: Int) {
-  require 0 <= small <= large.abs()
-  claim small.power(2) <= large.power(2)
 }

@@ -1,6 +1,8 @@
 // How one crown shades another, and how much light is left to a crown that's been shaded.
 //
 // Areas are in units of π mm², so that a crown's own area is a whole number.
+part proofs/crown
+
 import math { pi }
 import ./geometry { Point }
 import ./ground { Percent }
@@ -42,14 +44,6 @@ pub fn overlap(a: Crown, b: Crown) -> Int {
   lens.ceil().to_int_clamped(1, small * small)
 }
 
-// An overlap depends on nothing but the radii and the distance, so tests only have to vary those.
-pub proof fn only_size_and_distance_matter(a: Crown, b: Crown, c: Crown, d: Crown) {
-  require a.radius == c.radius, b.radius == d.radius
-  require a.center.squared_distance(b.center) == c.center.squared_distance(d.center)
-
-  claim overlap(a, b) == overlap(c, d)
-}
-
 // The area of a circle that's beyond the line through the two points where another crosses it.
 fn segment(radius: Extent, other_radius: Extent, squared_distance: Int) -> F64 {
   to_line = F64(squared_distance + radius * radius - other_radius * other_radius)
@@ -72,13 +66,6 @@ pub fn Crown.cover_from(self, neighbor: Crown) -> Int {
 
 // The cover that puts the whole of this crown under one other.
 pub fn Crown.full_cover(self) -> Int { 2 * @area() }
-
-// The shorter of two crowns bears all of their overlap, and equals bear half of it each.
-pub proof fn only_the_shorter_loses(a: Crown, b: Crown) {
-  claim a.cover_from(b) + b.cover_from(a) == 2 * overlap(a, b)
-  claim if a.height > b.height { a.cover_from(b) == 0 }
-  claim if a.height == b.height { a.cover_from(b) == b.cover_from(a) }
-}
 
 // The light that's left under some layers of crowns, in 256ths. Each lets a quarter through.
 table light_under(layers: Int) -> Int {
@@ -118,10 +105,4 @@ pub fn Crown.light(self, cover: Int) -> Percent {
   deeper = cover % whole
   lit = (whole - deeper) * light_under(layers) + deeper * light_under(layers + 1)
   100 * lit / (256 * whole)
-}
-
-pub proof fn more_cover_never_gives_more_light(crown: Crown, less: Int, more: Int) {
-  require 0 <= less <= more
-
-  claim crown.light(more) <= crown.light(less)
 }

@@ -276,10 +276,3 @@ spec fn Ground.is_in_cell(self, point: Point, column: Int, row: Int) -> Bool {
   column * @cell_size <= point.x < (column + 1) * @cell_size
     and row * @cell_size <= point.y < (row + 1) * @cell_size
 }
-
-proof fn in_one_cell(coordinate: Int, cell_size: Int) {
-  require cell_size >= 1
-  claim every at: Size {
-    if at * cell_size <= coordinate < (at + 1) * cell_size { coordinate / cell_size == at }
-  }
-}

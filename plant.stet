@@ -1,4 +1,6 @@
 // The life of a single plant.
+part proofs/plant
+
 import random
 import ./crown { Crown }
 import ./geometry { Point }
@@ -149,14 +151,6 @@ pub spec fn Plant.is_a_season_after(
 }
 
 spec fn rounded_up(amount: Int, divisor: Extent) -> Int { (amount + divisor - 1) / divisor }
-
-// A plant never shrinks, and is never larger than its species.
-pub proof fn growth_is_bounded(earlier: Plant, later: Plant, habits: Species, is_suited: Bool) {
-  require earlier.is_true_to(habits), later.is_a_season_after(earlier, habits, is_suited)
-
-  claim earlier.height <= later.height <= habits.full_height
-  claim earlier.crown_radius <= later.crown_radius <= habits.full_crown_radius
-}
 
 // Makes a seedling, which has one season's growth. Its lifespan is drawn from the last third of its
 // species', so that plants of one age don't all fall at once.

@@ -1,4 +1,5 @@
-// What's needed to prove that the search in `Ground.change` reaches each touched cell just once.
+// What's needed to prove that a point is in one cell, and that the search in `Ground.change`
+// reaches each touched cell just once.
 part of ground
 
 spec fn Block.has(self, at: Int, columns: Int) -> Bool {
@@ -60,5 +61,12 @@ pub proof fn forbidding_leaves_no_soil(before: Ground, after: Ground, area: Area
 
   if before.cell_at(point) is not none {
     point_is_overlapped(area, point, before.square_under(point))
+  }
+}
+
+proof fn in_one_cell(coordinate: Int, cell_size: Int) {
+  require cell_size >= 1
+  claim every at: Size {
+    if at * cell_size <= coordinate < (at + 1) * cell_size { coordinate / cell_size == at }
   }
 }
