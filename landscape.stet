@@ -8,11 +8,13 @@ import random
 import ./area { Area }
 import ./geometry { Point }
 import ./ground { Ground, GroundChange, forbidding_leaves_no_soil }
+import ./id_order { is_in_id_order, sort_by_id }
 import ./light {
   fair_light_ignores_order, fair_light_spares_the_taller, has_fair_light, only_the_overtopped_lose,
   share_light,
 }
-import ./plant { Cause, Plant, is_forbidden, is_in_id_order, sort_by_id, sprout, uproot }
+import ./plant { Plant, is_forbidden, sprout }
+import ./removal { kill_where, uproot }
 import ./report {
   Death, Report, counts_balance, dead_plants, roll, roll_ignores_order, roll_of_dead,
 }
@@ -399,24 +401,6 @@ pub fn Landscape.change_ground(edit self, area: Area, change: GroundChange) -> i
     plant => not is_forbidden(plant, @ground),
   )
   proof roll_ignores_order(@plants, uprooted, old @plants)
-  Report { deaths }
-}
-
-// Asks about each plant only once, since that's most of the work.
-fn kill_where(edit plants: List<Plant>, cause: Cause, is_doomed: pure fn(Plant) -> Bool) -> Report {
-  claim result.accounts_for(old plants, plants) and result.seedlings.is_empty()
-  claim plants == (old plants).filter(plant => not is_doomed(plant))
-  claim dead_plants(result.deaths) == (old plants).filter(plant => is_doomed(plant))
-  claim every death in result.deaths { death.cause == cause and is_doomed(death.plant) }
-
-  var survivors = List<Plant>(), deaths = List<Death>()
-  for plant in plants {
-    if is_doomed(plant) { deaths.push(Death { plant, cause }) } else { survivors.push(plant) }
-  }
-
-  prove roll_of_dead(deaths) == roll(dead_plants(deaths))
-  proof roll_ignores_order(survivors, dead_plants(deaths), plants)
-  plants = survivors
   Report { deaths }
 }
 

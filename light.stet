@@ -6,7 +6,8 @@ part proofs/light
 
 import ./canopy { light_among, light_on_each, total_cover }
 import ./crown { Crown, light_through, overlap, overlaps }
-import ./plant { Plant, is_in_id_order }
+import ./id_order { is_in_id_order }
+import ./plant { Plant }
 
 // Gives each plant the light that it gets among the others.
 pub fn share_light(edit plants: [Plant]) {

@@ -33,124 +33,7 @@ pub data Plant {
   stress: Int = 0,
 }
 
-pub spec fn is_in_id_order(plants: [Plant]) -> Bool {
-  every later in 0..plants.size {
-    every earlier in 0..later { plants[earlier].id < plants[later].id }
-  }
-}
-
-pub fn sort_by_id(edit plants: [Plant]) {
-  proved require plants.all_distinct(plant => plant.id)
-  claim is_in_id_order(plants) and is_permutation(plants, old plants)
-
-  plants.sort_by_int(plant => plant.id)
-}
-
-pub fn is_forbidden(plant: Plant, ground: Ground) -> Bool {
-  ground.cell_at(plant.position) is some(:forbidden)
-}
-
-// Removes and returns the plants on forbidden ground, all of which are among these ids. The
-// survivors between them are moved in whole runs, which is several times as fast as `retain`.
-pub fn uproot(edit plants: List<Plant>, ids: [Int], ground: Ground) -> List<Plant> {
-  proved require is_in_id_order(plants), ids.is_sorted()
-  proved require every plant in plants {
-    if is_forbidden(plant, ground) { ids.has(plant.id) }
-  }
-
-  claim plants == (old plants).filter(plant => not is_forbidden(plant, ground))
-  claim result == (old plants).filter(plant => is_forbidden(plant, ground))
-
-  var removed = List<Plant>(), done = 0
-  for step, id in ids {
-    invariant plants[done..] == (old plants)[done..]
-    invariant removed == (old plants)[..done].filter(plant => is_forbidden(plant, ground))
-    invariant plants[..done - removed.size]
-      == (old plants)[..done].filter(plant => not is_forbidden(plant, ground))
-    invariant every plant in (old plants)[done..] {
-      if is_forbidden(plant, ground) { ids[step..].has(plant.id) }
-    }
-
-    at = done + plants[done..].partition_point(plant => plant.id < id)
-    if at == plants.size or not is_forbidden(plants[at], ground) { continue }
-    proof survivors_add_up(old plants, done, at, ground)
-    move_back(edit plants, done, at, removed.size)
-    removed.push(plants[at])
-    done = at + 1
-  }
-
-  proof survivors_add_up(old plants, done, plants.size, ground)
-  move_back(edit plants, done, plants.size, removed.size)
-  plants.truncate(plants.size - removed.size)
-  removed
-}
-
-fn move_back(edit plants: [Plant], start: Int, end: Int, gap: Int) {
-  require 0 <= gap <= start <= end <= plants.size
-  claim plants[..end - gap] == (old plants)[..start - gap] + (old plants)[start..end]
-  claim plants[end..] == (old plants)[end..]
-
-  if gap > 0 { plants.copy_items(start, start - gap, end - start) }
-}
-
-proof fn survivors_add_up(plants: [Plant], start: Int, end: Int, ground: Ground) {
-  require 0 <= start <= end <= plants.size
-  require every plant in plants[start..end] { not is_forbidden(plant, ground) }
-  claim plants[..end].filter(plant => is_forbidden(plant, ground))
-    == plants[..start].filter(plant => is_forbidden(plant, ground))
-  claim plants[..end].filter(plant => not is_forbidden(plant, ground))
-    == plants[..start].filter(plant => not is_forbidden(plant, ground)) + plants[start..end]
-
-  prove plants[..end] == plants[..start] + plants[start..end]
-
-  filter_join(plants[..start], plants[start..end], plant => is_forbidden(plant, ground))
-  filter_join(plants[..start], plants[start..end], plant => not is_forbidden(plant, ground))
-}
-
 pub type Cause = old_age | shade | cleared | uprooted | drought | drowning
-
-// The next four functions state the rules of a plant's life for claims. They share no arithmetic
-// with the code below them, which they check.
-
-// Whether a plant's lifespan and size are ones that its species allows.
-pub spec fn Plant.is_true_to(self, habits: Species) -> Bool {
-  0 <= @age <= @lifespan <= habits.lifespan
-    and 3 * @lifespan >= 2 * habits.lifespan
-    and @height <= rounded_up(habits.full_height * @vigor, 100)
-    and @crown_radius == rounded_up(habits.full_crown_radius * @height, habits.full_height)
-}
-
-pub spec fn Plant.is_seedling_of(self, habits: Species) -> Bool {
-  @is_true_to(habits)
-    and @age == 0
-    and @light == 100
-    and @stress == 0
-    and @height == rounded_up(min(habits.growth, habits.full_height) * @vigor, 100)
-}
-
-// Whether this is the same plant as `earlier`, with one more season's age, and with growth or else
-// stress, as its soil decides. Its light may be anything.
-pub spec fn Plant.is_a_season_after(
-  self,
-  earlier: Plant,
-  habits: Species,
-  is_suited: Bool,
-) -> Bool {
-  gain = rounded_up(rounded_up(habits.growth * @vigor, 100) * earlier.light, 100)
-  (@id, @species, @position) == (earlier.id, earlier.species, earlier.position)
-    and (@vigor, @lifespan) == (earlier.vigor, earlier.lifespan)
-    and @age == earlier.age + 1
-    and @is_true_to(habits)
-    and if is_suited {
-      @stress == 0
-        and @height == min(earlier.height + gain, rounded_up(habits.full_height * @vigor, 100))
-    } else {
-      @stress == earlier.stress + 1
-        and (@height, @crown_radius) == (earlier.height, earlier.crown_radius)
-    }
-}
-
-spec fn rounded_up(amount: Int, divisor: Extent) -> Int { (amount + divisor - 1) / divisor }
 
 // Makes a seedling, which has one season's growth. Its lifespan is drawn from the last third of its
 // species', so that plants of one age don't all fall at once.
@@ -199,9 +82,56 @@ internal fn Plant.fate(self, habits: Species, ground: Ground) -> Cause? {
   none
 }
 
+pub fn is_forbidden(plant: Plant, ground: Ground) -> Bool {
+  ground.cell_at(plant.position) is some(:forbidden)
+}
+
 // Rounds up, so that the smallest plants still grow.
 fn percent_of(amount: Extent, percent: Percent) -> Int { (amount * percent).ceil_div(100) }
 
 fn crown_radius_at(habits: Species, height: Extent) -> Int {
   (habits.full_crown_radius * height).ceil_div(habits.full_height)
 }
+
+// The functions below state the rules of a plant's life for claims. They share no arithmetic
+// with the code above them, which they check.
+
+// Whether a plant's lifespan and size are ones that its species allows.
+pub spec fn Plant.is_true_to(self, habits: Species) -> Bool {
+  0 <= @age <= @lifespan <= habits.lifespan
+    and 3 * @lifespan >= 2 * habits.lifespan
+    and @height <= rounded_up(habits.full_height * @vigor, 100)
+    and @crown_radius == rounded_up(habits.full_crown_radius * @height, habits.full_height)
+}
+
+pub spec fn Plant.is_seedling_of(self, habits: Species) -> Bool {
+  @is_true_to(habits)
+    and @age == 0
+    and @light == 100
+    and @stress == 0
+    and @height == rounded_up(min(habits.growth, habits.full_height) * @vigor, 100)
+}
+
+// Whether this is the same plant as `earlier`, with one more season's age, and with growth or else
+// stress, as its soil decides. Its light may be anything.
+pub spec fn Plant.is_a_season_after(
+  self,
+  earlier: Plant,
+  habits: Species,
+  is_suited: Bool,
+) -> Bool {
+  gain = rounded_up(rounded_up(habits.growth * @vigor, 100) * earlier.light, 100)
+  (@id, @species, @position) == (earlier.id, earlier.species, earlier.position)
+    and (@vigor, @lifespan) == (earlier.vigor, earlier.lifespan)
+    and @age == earlier.age + 1
+    and @is_true_to(habits)
+    and if is_suited {
+      @stress == 0
+        and @height == min(earlier.height + gain, rounded_up(habits.full_height * @vigor, 100))
+    } else {
+      @stress == earlier.stress + 1
+        and (@height, @crown_radius) == (earlier.height, earlier.crown_radius)
+    }
+}
+
+spec fn rounded_up(amount: Int, divisor: Extent) -> Int { (amount + divisor - 1) / divisor }

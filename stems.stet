@@ -5,7 +5,8 @@
 // landscape, and planting needn't keep it up to date.
 import ./geometry { Coordinate, Point }
 import ./ground { Ground }
-import ./plant { Plant, is_in_id_order }
+import ./id_order { is_in_id_order }
+import ./plant { Plant }
 import ./rectangle { Rectangle }
 
 // Building an index takes about as long as going through its plants this many times.
