@@ -75,6 +75,13 @@ internal fn Area.pieces(self) -> List<Piece> {
   }
 }
 
+// Up to this many points, it's quickest to compare each plant with each stretch of a path.
+const short_path = 64
+
+internal fn Area.is_long_path(self) -> Bool {
+  self is :path(points, _) and points.size > short_path
+}
+
 // Returns those of these points that the area has. For a long path, that's much quicker than asking
 // about each of them.
 internal fn Area.select(self, points: [Point]) -> Set<Point> {

@@ -14,7 +14,7 @@ import ./light {
   share_light,
 }
 import ./plant { Plant, is_forbidden, sprout }
-import ./removal { kill_where, uproot }
+import ./removal { fell, uproot }
 import ./report {
   Death, Report, counts_balance, dead_plants, roll, roll_ignores_order, roll_of_dead,
 }
@@ -251,9 +251,6 @@ fn Landscape.suits(self, plant: Plant) -> Bool {
   not @is_ground_changed or @species[plant.species].objection(@ground, plant.position) is none
 }
 
-// Up to this many points, it's quickest to compare each plant with each stretch of a path.
-const short_path = 64
-
 // Removes the plants whose stems are in an area. The ground is left as it was, so seed can fill the
 // area again.
 pub fn Landscape.clear(edit self, area: Area) -> ignorable Report uses nothing {
@@ -264,7 +261,7 @@ pub fn Landscape.clear(edit self, area: Area) -> ignorable Report uses nothing {
   }
 
   claim @plants == (old @plants).filter(plant => not area.has(plant.position))
-  claim every death in result.deaths { death.cause == :cleared and area.has(death.plant.position) }
+  claim every death in result.deaths { death.cause == :cleared }
   claim dead_plants(result.deaths) == (old @plants).filter(plant => area.has(plant.position))
 
   // Each felled plant is now away, just as it was, and so is each that was away before.
@@ -274,13 +271,7 @@ pub fn Landscape.clear(edit self, area: Area) -> ignorable Report uses nothing {
 
   claim keeps_places(old @away, @away)
 
-  report = if area is :path(points, _) and points.size > short_path {
-    stems = area.select(@plants.map(plant => plant.position))
-    kill_where(edit @plants, :cleared, plant => stems.has(plant.position))
-  } else {
-    kill_where(edit @plants, :cleared, plant => area.has(plant.position))
-  }
-
+  report = fell(edit @plants, area)
   @away.reserve(report.deaths.size)
   for death in report.deaths { @away[death.plant.id] = death.plant }
   report
@@ -381,27 +372,7 @@ pub fn Landscape.change_ground(edit self, area: Area, change: GroundChange) -> i
   newly_forbidden = @ground.change(area, change)
   @is_ground_changed = true
   bounds = newly_forbidden else return Report {}
-
-  // Over this much of the map, it's quicker to go through all of the plants than to look them up.
-  if bounds.point_count() > @ground.width() * @ground.depth() / 10 {
-    return kill_where(edit @plants, :uprooted, plant => is_forbidden(plant, @ground))
-  }
-
-  if @index.is_worth_rebuilding(@plants.size + @away.size) {
-    @index = StemIndex(@plants + @away.values(), @next_id, @ground)
-  }
-
-  ids = @index.search(@plants, bounds)
-  uprooted = uproot(edit @plants, ids, @ground)
-  deaths = uprooted.map(plant => Death { plant, cause: :uprooted })
-  prove roll_of_dead(deaths) == roll(uprooted)
-  proof permutation_partition(
-    old @plants,
-    plant => is_forbidden(plant, @ground),
-    plant => not is_forbidden(plant, @ground),
-  )
-  proof roll_ignores_order(@plants, uprooted, old @plants)
-  Report { deaths }
+  uproot(edit @plants, @ground, bounds, edit @index, @away, @next_id)
 }
 
 // Returns a seedling for each seed that's on suitable ground. The caller adds them to the plants.

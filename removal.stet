@@ -1,17 +1,61 @@
-// Takes the plants that a user's edit kills out of the list of the living.
+// Takes the plants that a clearing or a change to the ground kills out of the list of the living,
+// and reports their deaths. Each job has two ways to find them, which differ only in speed.
 part proofs/removal
 
+import ./area { Area }
 import ./ground { Ground }
 import ./id_order { is_in_id_order }
 import ./plant { Cause, Plant, is_forbidden }
+import ./rectangle { Rectangle }
 import ./report { Death, Report, dead_plants, roll, roll_ignores_order, roll_of_dead }
+import ./stems { StemIndex, is_worth_searching }
+
+// Removes the plants whose stems are in an area.
+pub fn fell(edit plants: List<Plant>, area: Area) -> Report {
+  claim result.accounts_for(old plants, plants) and result.seedlings.is_empty()
+  claim plants == (old plants).filter(plant => not area.has(plant.position))
+  claim dead_plants(result.deaths) == (old plants).filter(plant => area.has(plant.position))
+  claim every death in result.deaths { death.cause == :cleared }
+
+  if area.is_long_path() {
+    stems = area.select(plants.map(plant => plant.position))
+    kill_where(edit plants, :cleared, plant => stems.has(plant.position))
+  } else {
+    kill_where(edit plants, :cleared, plant => area.has(plant.position))
+  }
+}
+
+// Removes the plants on forbidden ground, all of which are within `bounds`. The last two parameters
+// are for rebuilding the index.
+pub fn uproot(
+  edit plants: List<Plant>,
+  ground: Ground,
+  bounds: Rectangle,
+  edit index: StemIndex,
+  away: Map<Int, Plant>,
+  next_id: Int,
+) -> Report {
+  proved require is_in_id_order(plants), index.is_right_for(plants, away, next_id)
+  proved require every plant in plants {
+    if is_forbidden(plant, ground) { bounds.has(plant.position) }
+  }
+
+  claim result.accounts_for(old plants, plants) and result.seedlings.is_empty()
+  claim plants == (old plants).filter(plant => not is_forbidden(plant, ground))
+  claim dead_plants(result.deaths) == (old plants).filter(plant => is_forbidden(plant, ground))
+  claim every death in result.deaths { death.cause == :uprooted }
+  claim index.is_right_for(old plants, away, next_id)
+
+  if is_worth_searching(bounds, ground) {
+    index.refresh(plants, away, next_id, ground)
+    uproot_among(edit plants, index.search(plants, bounds), ground)
+  } else {
+    kill_where(edit plants, :uprooted, plant => is_forbidden(plant, ground))
+  }
+}
 
 // Asks about each plant only once, since that's most of the work.
-pub fn kill_where(
-  edit plants: List<Plant>,
-  cause: Cause,
-  is_doomed: pure fn(Plant) -> Bool,
-) -> Report {
+fn kill_where(edit plants: List<Plant>, cause: Cause, is_doomed: pure fn(Plant) -> Bool) -> Report {
   claim result.accounts_for(old plants, plants) and result.seedlings.is_empty()
   claim plants == (old plants).filter(plant => not is_doomed(plant))
   claim dead_plants(result.deaths) == (old plants).filter(plant => is_doomed(plant))
@@ -28,16 +72,18 @@ pub fn kill_where(
   Report { deaths }
 }
 
-// Removes and returns the plants on forbidden ground, all of which are among these ids. The
-// survivors between them are moved in whole runs, which is several times as fast as `retain`.
-pub fn uproot(edit plants: List<Plant>, ids: [Int], ground: Ground) -> List<Plant> {
+// Removes the plants on forbidden ground, all of which are among these ids. The survivors between
+// them are moved in whole runs, which is several times as fast as `retain`.
+fn uproot_among(edit plants: List<Plant>, ids: [Int], ground: Ground) -> Report {
   proved require is_in_id_order(plants), ids.is_sorted()
   proved require every plant in plants {
     if is_forbidden(plant, ground) { ids.has(plant.id) }
   }
 
+  claim result.accounts_for(old plants, plants) and result.seedlings.is_empty()
   claim plants == (old plants).filter(plant => not is_forbidden(plant, ground))
-  claim result == (old plants).filter(plant => is_forbidden(plant, ground))
+  claim dead_plants(result.deaths) == (old plants).filter(plant => is_forbidden(plant, ground))
+  claim every death in result.deaths { death.cause == :uprooted }
 
   var removed = List<Plant>(), done = 0
   for step, id in ids {
@@ -60,7 +106,9 @@ pub fn uproot(edit plants: List<Plant>, ids: [Int], ground: Ground) -> List<Plan
   proof survivors_add_up(old plants, done, plants.size, ground)
   move_back(edit plants, done, plants.size, removed.size)
   plants.truncate(plants.size - removed.size)
-  removed
+  deaths = removed.map(plant => Death { plant, cause: :uprooted })
+  proof uprooting_is_accounted_for(old plants, plants, deaths, ground)
+  Report { deaths }
 }
 
 fn move_back(edit plants: [Plant], start: Int, end: Int, gap: Int) {

@@ -12,6 +12,14 @@ import ./rectangle { Rectangle }
 // Building an index takes about as long as going through its plants this many times.
 const passes_per_build = 10
 
+// A search pays only in a rectangle that would fit in the map at least this many times.
+const least_fits_in_map = 10
+
+// Whether it's quicker to look up the plants in a rectangle than to go through all of them.
+pub fn is_worth_searching(bounds: Rectangle, ground: Ground) -> Bool {
+  bounds.point_count() <= ground.width() * ground.depth() / least_fits_in_map
+}
+
 data Stem { id: Int, position: Point }
 
 type Axis = x | y
@@ -33,9 +41,21 @@ pub spec fn StemIndex.can_find(self, plant: Plant) -> Bool {
   @is_unlisted(plant.id) or @stems.has(stem_of(plant))
 }
 
+// Whether it can find every plant that stands, may come back or has yet to take root.
+pub spec fn StemIndex.is_right_for(
+  self,
+  plants: [Plant],
+  away: Map<Int, Plant>,
+  next_id: Int,
+) -> Bool {
+  @is_unlisted(next_id)
+    and (every plant in plants { @can_find(plant) })
+    and every _, plant in away { @can_find(plant) }
+}
+
 pub fn StemIndex.empty() -> StemIndex { StemIndex { stems: [], axis: :x, first_unlisted_id: 0 } }
 
-pub fn StemIndex.new(plants: [Plant], next_id: Int, ground: Ground) -> StemIndex {
+fn StemIndex.new(plants: [Plant], next_id: Int, ground: Ground) -> StemIndex {
   claim result.is_unlisted(next_id) and every plant in plants { result.can_find(plant) }
 
   axis = if ground.columns >= ground.rows { Axis.x } else { Axis.y }
@@ -44,10 +64,21 @@ pub fn StemIndex.new(plants: [Plant], next_id: Int, ground: Ground) -> StemIndex
   StemIndex { stems, axis, first_unlisted_id: next_id }
 }
 
-// Whether searches have wasted more time than it would take to list this many plants. Waiting for
-// that keeps a few searches from paying for an index that they don't need.
-pub fn StemIndex.is_worth_rebuilding(self, plant_count: Int) -> Bool {
-  @wasted_steps > passes_per_build * plant_count
+// Rebuilds the index once searches have wasted more time than that would take. Waiting until then
+// keeps a few searches from paying for an index that they don't need.
+pub fn StemIndex.refresh(
+  edit self,
+  plants: [Plant],
+  away: Map<Int, Plant>,
+  next_id: Int,
+  ground: Ground,
+) {
+  proved require @is_right_for(plants, away, next_id)
+  claim @is_right_for(plants, away, next_id)
+
+  if @wasted_steps > passes_per_build * (plants.size + away.size) {
+    self = StemIndex(plants + away.values(), next_id, ground)
+  }
 }
 
 // Returns the ids of the plants whose stems are in a rectangle, in order. It may also give the ids
