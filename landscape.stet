@@ -6,6 +6,7 @@ part proofs/landscape
 
 import random
 import ./area { Area }
+import ./away { keeps_places, same_places_same_map, send_away, take_back, would_return }
 import ./geometry { Point }
 import ./ground { Ground, GroundChange, forbidding_leaves_no_soil }
 import ./id_order { is_in_id_order, sort_by_id }
@@ -66,7 +67,7 @@ pub type Landscape {
 
   // A plant that's away isn't also standing, and stays fit to stand again.
   claim every plant in @plants { not @away.has(plant.id) }
-  claim every id, plant in @away { plant.id == id and @could_have(plant) }
+  claim every id, plant in @away { plant.id == id and @is_fit_to_return(plant) }
 
   // Only clearing sends a plant away, and only putting it back ends that.
   claim every method except [clear, put_back] { identical(@away, old @away) }
@@ -91,9 +92,9 @@ spec fn Landscape.is_dead(self, id: Int) -> Bool {
   @has_given(id) and not @away.has(id) and every plant in @plants { plant.id != id }
 }
 
-// Whether a plant meets all that's claimed of the living ones, except that its cell may be
-// forbidden.
-spec fn Landscape.could_have(self, plant: Plant) -> Bool {
+// Whether a plant that's away meets all that's claimed of the living ones, except that its cell may
+// be forbidden.
+spec fn Landscape.is_fit_to_return(self, plant: Plant) -> Bool {
   @has_given(plant.id)
     and is_in_its_span(plant, @species)
     and @ground.cell_at(plant.position) is not none
@@ -269,11 +270,11 @@ pub fn Landscape.clear(edit self, area: Area) -> ignorable Report uses nothing {
     @is_away(plant) == ((old self).is_away(plant) or dead_plants(result.deaths).has(plant))
   }
 
+  // With the same claim on `put_back`, this shows that an undo restores even the order of `away`.
   claim keeps_places(old @away, @away)
 
   report = fell(edit @plants, area)
-  @away.reserve(report.deaths.size)
-  for death in report.deaths { @away[death.plant.id] = death.plant }
+  send_away(edit @away, report.deaths)
   report
 }
 
@@ -292,7 +293,7 @@ pub fn Landscape.put_back(edit self, report: Report) -> ignorable Report uses no
 
   // Plants come back only as they were last felled, and none that's listed is left out of soil.
   claim every plant: Plant {
-    result.seedlings.has(plant) == (old self).would_return(plant, report)
+    result.seedlings.has(plant) == would_return(plant, report, old @away, @ground)
   }
 
   // That uses up their fellings, and no others.
@@ -300,34 +301,10 @@ pub fn Landscape.put_back(edit self, report: Report) -> ignorable Report uses no
     @is_away(plant) == ((old self).is_away(plant) and not result.seedlings.has(plant))
   }
 
+  // With the same claim on `clear`, this shows that an undo restores even the order of `away`.
   claim keeps_places(old @away, @away)
 
-  var seedlings = List<Plant>()
-  for at, Death { plant, cause } in report.deaths {
-    invariant seedlings.all_distinct(each => each.id)
-    invariant every each in seedlings { (old self).would_return(each, report) }
-    invariant every done in report.deaths[..at] {
-      if done.cause == :cleared and (old self).would_return(done.plant, report) {
-        not @away.has(done.plant.id)
-      }
-    }
-
-    invariant every id: Int {
-      @away.get(id) == if seedlings.any(each => each.id == id) { none } else { (old @away).get(id) }
-    }
-
-    invariant keeps_places(old @away, @away)
-
-    if cause != :cleared or @away.get(plant.id) != plant or is_forbidden(plant, @ground) {
-      continue
-    }
-
-    @away.swap_remove(plant.id)
-    seedlings.push(plant)
-  }
-
-  // Otherwise a large clearing would go on taking memory long after it was undone.
-  if seedlings.size > @away.size { @away.shrink_to_fit() }
+  var seedlings = take_back(edit @away, report, @ground)
 
   // Ids rise in the order that plants take root, so they give each its old place.
   @plants.extend(seedlings)
@@ -335,12 +312,6 @@ pub fn Landscape.put_back(edit self, report: Report) -> ignorable Report uses no
   sort_by_id(edit seedlings)
   proof roll_ignores_order(old @plants, seedlings, @plants)
   Report { seedlings }
-}
-
-spec fn Landscape.would_return(self, plant: Plant, report: Report) -> Bool {
-  report.deaths.has(Death { plant, cause: :cleared })
-    and @is_away(plant)
-    and @ground.cell_at(plant.position) is some(:soil(_))
 }
 
 // Changes each cell that an area touches, and uproots the plants whose stems that leaves on
