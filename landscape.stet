@@ -2,7 +2,9 @@
 //
 // Each call `uses nothing`, so it can't read the clock or the system's random numbers. That's why
 // the same calls with the same generator give the same landscape.
-part proofs/landscape
+//
+// This file has the public calls and what they promise. terms.stet defines the words of the claims.
+part season, terms, proofs/landscape
 
 import random
 import ./area { Area }
@@ -83,46 +85,6 @@ pub type Landscape {
   claim every plant in @plants { @index.can_find(plant) }
   claim @index.is_unlisted(@next_id)
 
-spec fn Landscape.has_given(self, id: Int) -> Bool { 0 <= id < @next_id }
-
-// Whether this landscape felled a plant just as it is here, and hasn't put it back since.
-spec fn Landscape.is_away(self, plant: Plant) -> Bool { @away.get(plant.id) == plant }
-
-spec fn Landscape.is_dead(self, id: Int) -> Bool {
-  @has_given(id) and not @away.has(id) and every plant in @plants { plant.id != id }
-}
-
-// Whether a plant that's away meets all that's claimed of the living ones, except that its cell may
-// be forbidden.
-spec fn Landscape.is_fit_to_return(self, plant: Plant) -> Bool {
-  @has_given(plant.id)
-    and is_in_its_span(plant, @species)
-    and @ground.cell_at(plant.position) is not none
-    and (@is_ground_changed or (is_well_rooted(plant, @species, @ground) and plant.stress == 0))
-    and @index.can_find(plant)
-}
-
-// Whether each of these seedlings has an id that no plant had before, and that none can have again.
-spec fn Landscape.gave_new_ids(self, before: Landscape, seedlings: [Plant]) -> Bool {
-  is_in_id_order(seedlings)
-    and every plant in seedlings { not before.has_given(plant.id) and @has_given(plant.id) }
-}
-
-spec fn is_well_rooted(plant: Plant, species: [Species], ground: Ground) -> Bool {
-  plant.species < species.size and species[plant.species].can_root(ground, plant.position)
-}
-
-spec fn is_in_its_span(plant: Plant, species: [Species]) -> Bool {
-  plant.species < species.size
-    and plant.is_true_to(species[plant.species])
-    and plant.age < plant.lifespan
-    and 0 <= plant.stress <= species[plant.species].endurance
-}
-
-spec fn is_seedling(plant: Plant, species: [Species]) -> Bool {
-  plant.species < species.size and plant.is_seedling_of(species[plant.species])
-}
-
 // Makes a bare landscape. From here on, a species is named by its position in this list.
 pub fn Landscape.new(take ground: Ground, take species: List<Species>) -> Landscape uses nothing {
   claim result.plants.is_empty() and result.away.is_empty() and not result.is_ground_changed
@@ -136,11 +98,6 @@ pub fn Landscape.count(self, species: Size) -> Size {
   claim result == @plants.filter(plant => plant.species == species).size
 
   @plants.count(plant => plant.species == species)
-}
-
-spec fn Landscape.is_balanced(self, before: Landscape, report: Report, species: Size) -> Bool {
-  @count(species)
-    == before.count(species) + report.seedling_count(species) - report.death_count(species)
 }
 
 // Plants one seedling, and returns it.
@@ -247,11 +204,6 @@ pub fn Landscape.advance(edit self, edit rng: random.Rng) -> ignorable Report us
   Report { seedlings, deaths }
 }
 
-// Whether one of the standing plants is on soil within its range of wetness.
-fn Landscape.suits(self, plant: Plant) -> Bool {
-  not @is_ground_changed or @species[plant.species].objection(@ground, plant.position) is none
-}
-
 // Removes the plants whose stems are in an area. The ground is left as it was, so seed can fill the
 // area again.
 pub fn Landscape.clear(edit self, area: Area) -> ignorable Report uses nothing {
@@ -306,6 +258,9 @@ pub fn Landscape.put_back(edit self, report: Report) -> ignorable Report uses no
 
   var seedlings = take_back(edit @away, report, @ground)
 
+  // Each was fit to return while it was away.
+  prove every plant in seedlings { is_in_its_span(plant, @species) }
+
   // Ids rise in the order that plants take root, so they give each its old place.
   @plants.extend(seedlings)
   sort_by_id(edit @plants)
@@ -344,97 +299,4 @@ pub fn Landscape.change_ground(edit self, area: Area, change: GroundChange) -> i
   @is_ground_changed = true
   bounds = newly_forbidden else return Report {}
   uproot(edit @plants, @ground, bounds, edit @index, @away, @next_id)
-}
-
-// Returns a seedling for each seed that's on suitable ground. The caller adds them to the plants.
-fn Landscape.germinate(edit self, seeds: [Seed], edit rng: random.Rng) -> List<Plant> {
-  claim identical(self, Landscape { ..old self, next_id: @next_id })
-  claim @gave_new_ids(old self, result)
-  claim are_sprouts_of(result, seeds, @species, @ground)
-  claim every plant in result { is_well_rooted(plant, @species, @ground) }
-  claim every plant in result { is_seedling(plant, @species) }
-
-  var seedlings = List<Plant>()
-  for seed in seeds {
-    habits = @species[seed.species]
-    if habits.objection(@ground, seed.position) is not none { continue }
-    seedlings.push(sprout(@next_id, seed.species, habits, seed.position, edit rng))
-    @next_id += 1
-  }
-
-  seedlings
-}
-
-// Whether there's one seedling for each seed that's on suitable ground, and no others.
-spec fn are_sprouts_of(
-  seedlings: [Plant],
-  seeds: [Seed],
-  species: [Species],
-  ground: Ground,
-) -> Bool {
-  seedlings.map(seed_of) == seeds.filter(seed => {
-    seed.species < species.size and species[seed.species].can_root(ground, seed.position)
-  })
-}
-
-spec fn is_grown_from(plant: Plant, before: [Plant], species: [Species], ground: Ground) -> Bool {
-  plant.species < species.size and any earlier in before {
-    plant.is_a_season_after(
-      earlier,
-      species[plant.species],
-      is_well_rooted(earlier, species, ground),
-    )
-  }
-}
-
-// A seedling doesn't grow in the season that it takes root, but it may be shaded.
-spec fn is_one_of(plant: Plant, seedlings: [Plant]) -> Bool {
-  any seedling in seedlings { plant == Plant { ..seedling, light: plant.light } }
-}
-
-spec fn can_live(plant: Plant, species: [Species]) -> Bool {
-  plant.species < species.size
-    and plant.age < plant.lifespan
-    and plant.stress <= species[plant.species].endurance
-    and plant.light + species[plant.species].shade_tolerance >= 100
-}
-
-spec fn died_naturally(death: Death, species: [Species], ground: Ground) -> Bool {
-  plant = death.plant
-  habits = species.get(plant.species) else return false
-  some(:soil(wetness)) = ground.cell_at(plant.position) else return false
-  (is_old, is_spent) = (plant.age >= plant.lifespan, plant.stress > habits.endurance)
-  match death.cause {
-    :old_age => is_old
-    :drought => not is_old and is_spent and wetness < habits.driest
-    :drowning => not is_old and is_spent and wetness > habits.wettest
-    :shade => not is_old and not is_spent and plant.light + habits.shade_tolerance < 100
-    :cleared | :uprooted => false
-  }
-}
-
-// Whether a plant stands on soil, and is under stress only if that soil is wrong for it.
-spec fn has_felt_its_soil(plant: Plant, species: [Species], ground: Ground) -> Bool {
-  ground.cell_at(plant.position) is some(:soil(_))
-    and (plant.stress == 0 or not is_well_rooted(plant, species, ground))
-}
-
-// Separates the survivors from the dead.
-fn thin(plants: [Plant], species: [Species], ground: Ground) -> (List<Plant>, List<Death>) {
-  proved require every plant in plants { has_felt_its_soil(plant, species, ground) }
-  claim is_permutation(roll(result.0) + roll_of_dead(result.1), roll(plants))
-  claim is_permutation(result.0 + dead_plants(result.1), plants)
-  claim if is_in_id_order(plants) { is_in_id_order(result.0) }
-  claim every plant in result.0 { can_live(plant, species) and plants.has(plant) }
-  claim every death in result.1 { died_naturally(death, species, ground) }
-
-  var survivors = List<Plant>(), deaths = List<Death>()
-  for plant in plants {
-    match plant.fate(species[plant.species], ground) {
-      some(cause) => deaths.push(Death { plant, cause })
-      none => survivors.push(plant)
-    }
-  }
-
-  (survivors, deaths)
 }
