@@ -1,7 +1,8 @@
 # thicket
-A package that populates a landscape by seeding, shading and thinning individual plants. You describe the species and the ground, and supply the random numbers. It gives back each plant's position, size and age. Clumps, clearings and mixed ages come from who won the light.
+Thicket is a Stet package that fills a map with plants, for a program that needs a wood that looks grown and not planted. You describe the species and the ground, and supply the random numbers. Season by season, it seeds, shades and thins individual plants, and gives back each one's position, size and age. Clumps, clearings and mixed ages come from who won the light.
 
-Add it to a program with `stet add PATH/TO/THIS/FOLDER local/thicket`. All lengths are whole millimeters.
+## Growing a wood
+Make a program with `stet new my-wood tool empty`, and in that folder run `stet add PATH/TO/THIS/FOLDER local/thicket`. Put this in src/main.stet, and run it with `stet run src/main.stet`. It grows birch for 100 seasons, clears a circle and lets that grow back. All lengths are whole millimeters.
 
 ```stet
 import local/thicket { Area, Ground, Landscape, Point, Species }
@@ -18,6 +19,7 @@ const birch = Species {
   shade_tolerance: 30,  // It dies if it loses more than 30% of its light.
   driest: 20,
   wettest: 75,
+  endurance: 2,  // It survives two seasons in a row on soil that's drier or wetter.
 }
 
 fn main() {
@@ -33,13 +35,24 @@ fn main() {
   Console.print("Felled {report.deaths.size}, and left {land.count(0)}")
   for _ in 0..20 { land.advance(edit rng) }
 
-  for plant in land.plants {
+  // These are the three that took root first.
+  for plant in land.plants.first_items(3) {
     Console.print("{plant.position.x}, {plant.position.y}: {plant.height} mm, age {plant.age}")
   }
 }
 ```
 
-demo/main.stet grows four species along a stream, fells part of the wood, lays a road and lets a flood pass. It draws each stage in wood.svg. Build and run it with `stet build demo/main.stet -o tmp/demo && tmp/demo`.
+It prints:
+```
+Felled 62, and left 194
+574, 47176: 15840 mm, age 55
+28639, 56449: 14760 mm, age 52
+49792, 74483: 17820 mm, age 51
+```
+
+The later examples go on from this one. Add each of them in turn to the end of `main`.
+
+For a larger example, demo/main.stet grows four species along a stream, fells part of the wood, lays a road and lets a flood pass. It draws each stage in wood.svg. Build and run it in this folder with `stet build demo/main.stet -o tmp/demo && tmp/demo`.
 
 ## Calls
 | Call | What it does |
@@ -60,8 +73,8 @@ demo/main.stet grows four species along a stream, fells part of the wood, lays a
 
 ## Areas
 An area includes its edge, may reach off the map, and is exact at any size.
-- `Area.circle(center, radius)`.
-- `Area.rectangle(corner, opposite)`, by any two opposite corners.
+- `Area.circle(center, radius)` holds everything within that radius of the center.
+- `Area.rectangle(corner, opposite)` is given by any two opposite corners.
 - `Area.path(points, radius)` holds everything within that radius of the straight lines between successive points. One point makes a circle, and none holds nothing.
 
 ## A season
@@ -82,6 +95,8 @@ returned = land.put_back(felled).seedlings
 Console.print("{returned.size} of {felled.deaths.size} are back")
 ```
 
+This prints `66 of 66 are back`.
+
 Each plant comes back as it was when it was felled, with its id, size, age and stress, however many seasons have passed. It takes its old place in `plants`. Whatever has grown up in the gap stays, and from the next season on they all shade each other as usual. If you put a clearing straight back, the landscape is just as it was.
 
 Only deaths whose cause is `:cleared` count, and the report's seedlings are ignored. The new report has no deaths. Its `seedlings` are the plants that came back, in the order of `plants`, even though they're grown. These are left out, and the rest still come back:
@@ -100,13 +115,18 @@ bends: List<Point> = [
   Point { x: 90_000, y: 20_000 },
 ]
 uprooted = land.change_ground(Area.path(bends, 2_000), :forbid).deaths
+Console.print("The road uprooted {uprooted.size}, and left {land.count(0)}")
 
-// Flood a hollow for two seasons. Birch outlasts that if it's given `endurance: 2`.
+// Flood a hollow for two seasons, which birch can just endure.
 hollow = Area.circle(Point { x: 25_000, y: 75_000 }, 10_000)
 land.change_ground(hollow, :shift(50))
 for _ in 0..2 { land.advance(edit rng) }
 land.change_ground(hollow, :shift(-50))
+land.advance(edit rng)
+Console.print("{land.count(0)} are standing after the flood")
 ```
+
+This prints `The road uprooted 160, and left 121`, and then `120 are standing after the flood`.
 
 | Change | What it does to a cell |
 |-|-|
