@@ -144,34 +144,53 @@ A shift that stopped at 0 or 100 isn't undone by the opposite shift. To put a fl
 - A season on suitable soil sets its stress to 0, and it seeds and grows in that season as usual.
 
 ## Limits
-A map can be 500 km on a side, and a height or a crown's radius can be 1 km. Stems have no width, so a seedling can stand right beside a trunk.
+### Sizes
+- A map can be 500 km on a side.
+- A height or a crown's radius can be 1 km.
 
-A thick enough crowd of equals can die out altogether, even under open sky, since each is shaded by half of every other. Two equals on one spot get 62% of the light each, three get 25% and nine get none.
+### Where the model is rough
+- **Stems have no width,** so a seedling can stand right beside a trunk.
+- **A crowd of equals can die out altogether,** even under open sky, since each is shaded by half of every other. Two equals on one spot get 62% of the light each, three get 25%, seven get 1% and eight get none.
+- **Shade counts the same wherever on a crown it falls.** The shade from several neighbors is added up and spread evenly, even if they all hang over the same side. So where one neighbor leaves a plant 87% of its light, ten in that same place leave it 12%.
+- **A seedling casts shade even in the season that shade kills it,** so a species that can't live under a tree can still thin the tolerant saplings there.
+- **Growth is rounded up to a whole millimeter,** which hides shade from the slowest growers.
 
-Shade counts the same wherever on a crown it falls. The shade from several neighbors is added up and spread evenly, even if they all hang over the same side. So where one neighbor leaves a plant 87% of its light, ten in that same place leave it 12%.
-
-A seedling casts shade even in the season that shade kills it, so a species that can't live under a tree can still thin the tolerant saplings there.
-
-Growth is rounded up to a whole millimeter, which hides shade from the slowest growers.
-
+### Saving
 A landscape can't be saved, or rebuilt from a report. To get one again, repeat its calls with the same random numbers.
 
-A number outside its type's range panics, as does a `driest` above `wettest`, so check outside data first, as with `Percent.of(n)`. `plant` and `scatter` panic on a species that isn't in the list, but the counts just give 0 for one.
+### What panics
+- A number outside its type's range panics, as does a `driest` above `wettest`. So check outside data first, as with `Percent.of(n)`.
+- `plant` and `scatter` panic on a species that isn't in the list, but the counts just give 0 for one.
 
-Every seed that takes root is kept in memory until the end of its season. So `seeds_per_season` should count only those that would sprout, and not the thousands that a real tree drops. Scattered seed takes memory during its call even if it's lost, so scatter in batches on a map with little soil. A felled plant takes memory until it's put back, but doesn't slow a season.
+### Memory
+- A season of 1.2 million plants takes about 800 MB.
+- Every seed that takes root is kept until the end of its season. So `seeds_per_season` should count only those that would sprout, and not the thousands that a real tree drops.
+- Scattered seed takes memory during its call even if it's lost, so scatter in batches on a map with little soil.
+- A felled plant takes memory until it's put back, but doesn't slow a season.
 
-In bench/main.stet, a season takes about 0.25 s for 110,000 plants, and 3 s and 800 MB for 1.2 million. Crowding them can make it a few times slower. None of the times here covers many crossings of a very thin map, or a ring of kilometer-wide crowns around a heap of tiny ones.
+### Time
+These times are rough, and are for an optimized build. The changes to the ground are on a map of 2,000 by 2,000 cells.
 
-On a map of 2,000 by 2,000 cells with 100,000 plants, changing the ground along a path of 500 points, a few cells wide, takes about 0.01 s if it winds across once, and under 0.2 s if it crosses at every point. The time grows with the path's length and width in cells, so 500 crossings of a long, thin map, or a path that's 1,000 cells wide, can take seconds.
+| Job | Plants | Time |
+|-|-|-|
+| A season, in bench/main.stet | 110,000 | 0.25 s |
+| The same | 1.2 million | 3 s |
+| Changing the ground along a path of 500 points, a few cells wide, that winds across once | 100,000 | 0.01 s |
+| The same, if it crosses the map at every point | 100,000 | under 0.2 s |
+| Forbidding 10,000 cells one at a time | 100,000 | 0.1 s |
+| The same, if they're forbidden already | 100,000 | 0.01 s |
+| Clearing a path of 20,000 points that winds across once | 1 million | 0.1 s |
+| The same, if it crosses the map at every point | 1 million | up to 1.6 s |
+| Putting back 20,000 plants | 100,000 | 0.02 s |
 
-At that size, forbidding 10,000 cells one at a time takes about 0.1 s, or 0.01 s if they're forbidden already. Each call that uproots something takes about 0.15 ms to close the gap in `plants`, so it's 1.5 s if every cell has a plant.
-
-Among a million plants, clearing a path of 20,000 points takes about 0.1 s if it winds across once, and up to 1.6 s if it crosses at every point. Each `clear` goes through all the living plants, however small its area.
-
-Putting back 20,000 plants in a wood of 100,000 takes about 0.02 s. Each call goes through all the living plants, so join the `deaths` of many small reports into one.
+Some jobs take longer than that suggests:
+- **Crowds.** Crowding the plants can make a season a few times slower. A ring of kilometer-wide crowns around a heap of tiny ones can be far slower than that.
+- **Long or wide paths.** The time to change the ground grows with the path's length and width in cells. So 500 crossings of a long, thin map, or a path that's 1,000 cells wide, can take seconds.
+- **Coarse maps.** Among 100,000 plants, each call that uproots something takes about 0.15 ms to close the gap in `plants`. So if nearly every cell has a plant, forbidding 10,000 cells one at a time takes about 1.5 s.
+- **Many small calls.** Each `clear` and each `put_back` goes through all the living plants, however little it changes. So join the `deaths` of many small reports into one before you put them back.
 
 ## What's proved
-These hold for every call that returns, on a landscape of any size.
+The compiler proves that these rules hold for every call that returns, on a landscape of any size.
 - **Counts.** After any call, each species' count is its previous count, plus its seedlings, minus its deaths.
 - **Deaths.** After any call, every plant is either still in its place or listed among the deaths. A plant dies in a season if one of these holds, and only then. The first that holds is the recorded cause.
   - Old age: it has reached its lifespan.
@@ -185,21 +204,37 @@ These hold for every call that returns, on a landscape of any size.
 - **Seed.** Each of a season's seedlings has a parent of its species, on suitable soil, tall enough to seed and within range. `scatter` drops as many seeds as you ask for, all on the map. Every seed that lands on suitable ground takes root. That plants drop any seed at all, how much, and how it's spread are only tested.
 - **Ids.** A landscape never gives an id twice, even after its plant has died, and no two living plants share one. A plant that's put back keeps its own id.
 - **Clearing.** It removes just the plants whose stems are in the circle, the rectangle or the path, records them as cleared, and leaves the others as they were.
-- **Putting back.** Clearing any area and putting it straight back leaves the whole landscape as it was (proved.stet). At any time, putting back changes no living plant and no cell. A plant comes back if, and only if, it's still away, the report records it as cleared exactly as this landscape last felled it, and its cell is soil. Those plants are the new report's seedlings, and they and `plants` are in order of id.
+- **Undoing a clearing.** Clearing any area and putting it straight back leaves the whole landscape as it was (proved.stet). That proof leaves out the hash tables inside Maps, which no code can see. It takes two Maps to be identical if they have the same entries in the same order.
+- **Putting back.** At any time, putting back changes no living plant and no cell. A plant comes back if, and only if, it's still away, the report records it as cleared exactly as this landscape last felled it, and its cell is soil. Those plants are the new report's seedlings, and they and `plants` are in order of id.
 - **Once for each felling.** A plant is away from when it's cleared until it's put back, and no other call changes that. One that has died in any other way never stands again.
 
 ## What's only tested
-- The area where two crowns cross, against a sum of thin strips, for radii from 1 mm to 1 km (crown.tests).
-- The number of seeds that a plant drops (seed.tests), and that vigor and lifespan vary over the whole of their ranges (plant.tests).
-- That seed is thrown over the whole of its range, for ranges up to 500 km, and that `scatter` covers maps of many shapes evenly (tests/spread.tests).
-- That the same calls and random numbers give the same landscape. The compiler checks that they can't read the clock or the system's random numbers.
-- That a wood whose ground is never changed grows as it did before the ground could be changed, for three recorded woods (tests/unchanged.tests). That it's as quick was only measured by hand.
-- That calls return. Overflow, indexes and the ranges of numbers are checked at run time, and panic. tests/limits.tests tries species, maps and paths at the ends of their ranges, and test/large_wood.stet runs over a million plants.
-- That a season among crowded plants takes at most six times as long as in an open wood, for about 60 landscapes of 100,000 plants (test/crowds.stet).
-- That changing the ground along a path of 500 points takes at most three times as long as a season, for four shapes of path (test/changing_ground_along_paths.stet).
-- That putting back 20,000 plants in a wood of 100,000 takes less time than a season, and that seasons take less than twice as long with a million plants away (test/putting_back.stet).
-- That forbidding 10,000 cells one at a time among 100,000 plants takes at most five seasons, on maps where up to a quarter of the cells have a plant, or twice as long as making soil if they're forbidden already (test/many_edits.stet).
-- That clearing a path of 20,000 points among a million plants takes no longer than a season, for four shapes and three widths, or three seasons if it retraces the map's diagonal at every point (test/clearing_along_paths.stet).
-- That a wood that's cleared and put straight back goes on to grow the same, and that a landscape and its copy can each undo the same felling (tests/putting_back.tests).
+These are tried on some inputs, and aren't proved.
+- **Overlap.** The area where two crowns cross agrees with a sum of thin strips, for radii from 1 mm to 1 km (crown.tests).
+- **Chance.** A plant drops the right number of seeds (seed.tests), and vigor and lifespan vary over the whole of their ranges (plant.tests).
+- **Spread.** Seed is thrown over the whole of its range, for ranges up to 500 km, and `scatter` covers maps of many shapes evenly (tests/spread.tests).
+- **Repeating a wood.** The same calls and random numbers give the same landscape, and three woods still grow just as they were recorded (tests/recorded_woods.tests). The compiler checks that the calls can't read the clock or the system's random numbers.
+- **After an undo.** A wood that's cleared and put straight back goes on to grow the same, and a landscape and its copy can each undo the same felling (tests/putting_back.tests).
+- **Calls return.** Overflow, indexes and the ranges of numbers are checked at run time, and panic. tests/limits.tests tries species, maps and paths at the ends of their ranges, and test/large_wood.stet runs over a million plants.
+- **Speed.** Each of these is timed against other work on the same machine.
+  - A season among crowded plants takes at most six times as long as in an open wood, for about 60 landscapes of 100,000 plants (test/crowds.stet).
+  - Changing the ground along a path of 500 points takes at most three seasons, for four shapes of path (test/changing_ground_along_paths.stet).
+  - Forbidding 10,000 cells one at a time among 100,000 plants takes at most five seasons, on maps where up to a quarter of the cells have a plant. If they're forbidden already, it takes at most twice as long as making soil (test/many_edits.stet).
+  - Clearing a path of 20,000 points among a million plants takes no longer than a season, for four shapes and three widths, or three seasons if it retraces the map's diagonal at every point (test/clearing_along_paths.stet).
+  - Putting back 20,000 plants in a wood of 100,000 takes less than a season, and seasons take less than twice as long with a million plants away (test/putting_back.stet).
 
 tests/model.tests also runs random landscapes against a plain model of the rules.
+
+## Working on the package
+`stet prove --thorough` proves the claims, and `stet test --thorough --scripts` runs the tests and the timings. NOTES.md lists the rules that a change has to keep.
+
+| Files | What they hold |
+|-|-|
+| thicket.stet | It lists the names that a user can import. |
+| landscape.stet, terms.stet | The first has the public calls and their claims, and the second defines the terms of those claims. |
+| season.stet, seed.stet, light.stet, canopy.stet, crown.stet | These seed, shade and thin the plants in a season. |
+| removal.stet, stems.stet, away.stet | These fell and uproot plants, find them by place, and keep the felled ones. |
+| species.stet, plant.stet, id_order.stet, ground.stet, report.stet | These define a species, a plant's life, the order of plants, the map and a report. |
+| area.stet, piece.stet, stretch.stet, rectangle.stet, geometry.stet | These define the shapes, each in terms of those after it. |
+| proofs/, proved.stet | The folder has each module's lemmas, and the file has the rule about two calls in a row. |
+| tests/, test/ | The first has tests of the public calls by topic, and the second has scripts that run large woods. A module's own tests are beside it. |

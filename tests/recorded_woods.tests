@@ -1,5 +1,5 @@
-// A wood whose ground is never changed has to grow as it always has. The numbers here were recorded
-// before the ground could be changed.
+// Three woods, whose every plant in every season was recorded as one number. A change to how plants
+// grow, or to the order in which random numbers are drawn, shows here.
 import random
 import thicket { Area, Cell, Ground, Landscape, Plant, Point, Species }
 
