@@ -204,7 +204,7 @@ The compiler proves that these rules hold for every call that returns, on a land
 - **Seed.** Each of a season's seedlings has a parent of its species, on suitable soil, tall enough to seed and within range. `scatter` drops as many seeds as you ask for, all on the map. Every seed that lands on suitable ground takes root. That plants drop any seed at all, how much, and how it's spread are only tested.
 - **Ids.** A landscape never gives an id twice, even after its plant has died, and no two living plants share one. A plant that's put back keeps its own id.
 - **Clearing.** It removes just the plants whose stems are in the circle, the rectangle or the path, records them as cleared, and leaves the others as they were.
-- **Undoing a clearing.** Clearing any area and putting it straight back leaves the whole landscape as it was (proved.stet). That proof leaves out the hash tables inside Maps, which no code can see. It takes two Maps to be identical if they have the same entries in the same order.
+- **Undoing a clearing.** Clearing any area and putting it straight back leaves the whole landscape as it was (proved.stet). That proof leaves out the hash tables inside Maps, which no code can see. It counts two Maps as identical if they have the same entries in the same order.
 - **Putting back.** At any time, putting back changes no living plant and no cell. A plant comes back if, and only if, it's still away, the report records it as cleared exactly as this landscape last felled it, and its cell is soil. Those plants are the new report's seedlings, and they and `plants` are in order of id.
 - **Once for each felling.** A plant is away from when it's cleared until it's put back, and no other call changes that. One that has died in any other way never stands again.
 

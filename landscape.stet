@@ -258,8 +258,13 @@ pub fn Landscape.put_back(edit self, report: Report) -> ignorable Report uses no
 
   var seedlings = take_back(edit @away, report, @ground)
 
-  // Each was fit to return while it was away.
-  prove every plant in seedlings { is_in_its_span(plant, @species) }
+  // An id names just one plant among those that are away.
+  prove every plant: Plant {
+    @is_away(plant) == ((old self).is_away(plant) and not seedlings.has(plant))
+  }
+
+  // They meet the claims on living plants, since they did while they were away.
+  prove every plant in seedlings { (old self).is_fit_to_return(plant) }
 
   // Ids rise in the order that plants take root, so they give each its old place.
   @plants.extend(seedlings)

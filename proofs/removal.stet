@@ -32,5 +32,7 @@ proof fn uprooting_is_accounted_for(
     plant => is_forbidden(plant, ground),
     plant => not is_forbidden(plant, ground),
   )
+
+  // The survivors and the dead together are the earlier plants in another order.
   roll_ignores_order(after, dead_plants(deaths), before)
 }
